@@ -1,0 +1,23 @@
+# Notes
+
+## Open questions
+SPEC.md describes no particular printer, so these are decided here.
+
+- **What counts as simultaneous?** A hammer counts against the power limit from the moment it's
+  fired until it strikes. That limits both the coils that draw current together and the impacts
+  that land together.
+- **When is a mark missed?** Once more time has passed since the last one than the machine allows
+  between marks. A hammer that's already in flight then can't be called back, and it still lands.
+- **What do the timing marks look like?** There's one for each letter on the band, narrow or wide,
+  and a run of them spells the band's number once in each revolution.
+
+## Rules that must always hold
+1. Every character that the band has is struck exactly once, in its own column, and nothing else
+   is struck.
+2. Every character that the band lacks is reported.
+3. No more hammers are in flight at once than the power limit allows.
+4. After a missed timing mark, nothing fires until the band's position is known again.
+5. A band is never mistaken for another.
+6. The paper moves as soon as a line's last hammer clears, and no sooner. Nothing fires while it
+   moves.
+7. A line finishes in few revolutions: within one, unless the power limit gets in the way.
