@@ -1,0 +1,62 @@
+// A band's letters, and an index of where each one appears.
+
+import ./label
+
+// A slug is one raised letter on the band. Slugs are numbered in the order that they pass a hammer.
+pub type Slug = u16
+
+// A band needs room for its label, and each of its slugs needs a number.
+pub type SlugCount = Int where label.size <= it <= 1 << 16
+
+pub type Band {
+  pub readonly id: u8,
+  pub readonly slug_count: SlugCount,
+  pub readonly letters: List<Char>,
+  // The index, with each list in rising order. ASCII has a table, so most letters need no hashing.
+  ascii_slugs: List<List<Slug>>,
+  other_slugs: Map<Char, List<Slug>>,
+}
+
+pub data BadBandLength { slug_count: Int }
+
+BadBandLength is Shown {
+  fn text(self) -> Text {
+    "a band needs {label.size} to 65536 slugs, and not {@slug_count}"
+  }
+}
+
+// `id` is the number in the band's label, and `letters` has the letter on each slug, from slug 0.
+pub fn Band.new(id: u8, letters: Str) -> Band fails BadBandLength {
+  chars = letters.char_list()
+  slug_count = SlugCount.of(chars.size) else fail BadBandLength { slug_count: chars.size }
+
+  var ascii_slugs = List.filled(128, List<Slug>()), other_slugs = Map<Char, List<Slug>>()
+  for slug, letter in chars {
+    if Int(letter) < 128 {
+      ascii_slugs[Int(letter)].push(Slug(slug))
+    } else {
+      other_slugs.get_or_insert(letter, []).push(Slug(slug))
+    }
+  }
+
+  Band { id, slug_count, letters: chars, ascii_slugs, other_slugs }
+}
+
+// Returns the slugs that carry a letter, in rising order.
+pub fn Band.slugs_with(self, letter: Char) -> [Slug] {
+  if Int(letter) < 128 { return @ascii_slugs[Int(letter)] }
+  slugs = @other_slugs.get(letter) else return []
+  slugs
+}
+
+pub fn Band.has(self, letter: Char) -> Bool { not @slugs_with(letter).is_empty() }
+
+// Returns the first slug from `from` on that carries a letter. Both numbers keep counting past the
+// end of the band, into its later revolutions.
+pub fn Band.next_slug_with(self, letter: Char, from: Size) -> Int? {
+  slugs = @slugs_with(letter)
+  first = try slugs.first()
+  offset = from % @slug_count
+  next = slugs.partition_point(slug => slug < offset)
+  from - offset + if next < slugs.size { Int(slugs[next]) } else { @slug_count + first }
+}
