@@ -1,0 +1,36 @@
+// What the driver has to know about a printer, and what the printer's sensor tells it.
+
+// A reading of the printer's timer, which never goes back. Its zero can be anywhere.
+pub type Timestamp = Duration
+
+// One timing mark, as the sensor saw it. A slug's mark is sensed when that slug is in front of
+// column 0.
+pub data Mark { at: Timestamp, is_wide: Bool }
+
+// Columns count from 0, and the band moves toward column 0.
+pub type Column = Size
+
+// The ranges keep the driver's arithmetic from overflowing, and are far beyond any real printer's.
+pub type Span = Duration where 1us <= it <= 1s
+pub type Pitch = Int where 1 <= it <= 255
+
+pub type PowerLimit = u16 where it >= 1
+
+pub data Machine {
+  // For each column, the time from firing its hammer until that strikes.
+  flight_times: List<Span>,
+  // The time from a strike until the hammer is clear of the paper.
+  rebound_time: Span,
+  // The most hammers that may be in flight at once.
+  power_limit: PowerLimit,
+  // The spacing of slugs and of columns, as a ratio. Their unit of length is called a step. With 4
+  // and 3, three slugs are as wide as four columns, and the band moves 4 steps between marks.
+  slug_pitch: Pitch,
+  column_pitch: Pitch,
+  // The limits on the time between two marks, when the band is up to speed. If one gap could be
+  // twice another, a missed mark would look like a slow band.
+  shortest_gap: Span,
+  longest_gap: Span,
+} where shortest_gap <= longest_gap and longest_gap < shortest_gap * 2
+
+pub fn Machine.columns(self) -> Size { @flight_times.size }

@@ -1,0 +1,90 @@
+// The simulator's band and its sensor. It shares no arithmetic with the driver, so that each can
+// catch the other's mistakes.
+
+import math { tau }
+import random
+import ./band { Band }
+import ./machine { Mark, Span, Timestamp }
+
+pub type Flutter = F64 where 0.0 <= it <= 0.25
+
+pub data Motion {
+  // The mean time between two marks.
+  gap: Span = 532us,
+  // How far the speed swings to either side of its mean, as a fraction of it.
+  flutter: Flutter = 0.01,
+  // The most that the sensor is early or late.
+  jitter: Duration = 1us,
+  // Decides the jitter, and where the band starts.
+  seed: Int = 0,
+} where jitter >= 0s
+
+// The speed swings up and down once in this many slugs.
+const flutter_length = 1000.0
+
+pub type SpinningBand {
+  letters: List<Char>,
+  is_wide: List<Bool>,
+  motion: Motion,
+  rng: random.Rng,
+  first_slug: Size,
+  // How many slugs the band had moved when its latest mark passed the sensor.
+  pub readonly marks_passed: Size = 0,
+}
+
+pub fn SpinningBand.new(band: Band, motion: Motion) -> SpinningBand {
+  var rng = random.new(motion.seed)
+  first_slug = rng.below(band.slug_count)
+  SpinningBand { letters: band.letters, is_wide: timing_track(band), motion, rng, first_slug }
+}
+
+// Says for each slug whether its mark is wide.
+pub fn timing_track(band: Band) -> List<Bool> {
+  var label = "nWWWn"
+  for bit in reverse 0..8 {
+    label.add(if ((band.id >> bit) & 1) == 1 { "Wn" } else { "nW" })
+  }
+
+  var track = List.filled(band.slug_count, false)
+  for i, width in label.bytes {
+    track[(i + 1 - label.size).floor_mod(track.size)] = width == 'W'
+  }
+
+  track
+}
+
+// Moves the band on by one slug.
+pub fn SpinningBand.next_mark(edit self) -> Mark {
+  @marks_passed += 1
+  micros = @micros_to_move(F64(@marks_passed)).round().to_int() else panic("the time overflowed")
+  jitter = @rng.between(-@motion.jitter.micros(), @motion.jitter.micros())
+  Mark { at: (micros + jitter) * 1us, is_wide: @is_wide[@slug_at_sensor()] }
+}
+
+// The slug whose mark passed the sensor last.
+pub fn SpinningBand.slug_at_sensor(self) -> Int { (@first_slug + @marks_passed) % @letters.size }
+
+// Returns the letter that's nearest to a point on the print line, and how far off center it is.
+// `slugs_from_sensor` and that distance are both measured in slugs.
+pub fn SpinningBand.letter_at(self, slugs_from_sensor: F64, at: Timestamp) -> (Char, F64) {
+  place = @slugs_moved(F64(at.micros())) + slugs_from_sensor
+  nearest = place.round().to_int() else panic("the band's travel overflowed")
+  (@letters[(@first_slug + nearest).floor_mod(@letters.size)], (place - place.round()).abs())
+}
+
+fn SpinningBand.micros_to_move(self, slugs: F64) -> F64 {
+  sway = @motion.flutter * flutter_length / tau * (tau * slugs / flutter_length).sin()
+  F64(@motion.gap.micros()) * (slugs + sway)
+}
+
+// Inverts micros_to_move by Newton's method.
+fn SpinningBand.slugs_moved(self, micros: F64) -> F64 {
+  gap = F64(@motion.gap.micros())
+  var slugs = micros / gap
+  for _ in 0..3 {
+    slope = gap * (1.0 + @motion.flutter * (tau * slugs / flutter_length).cos())
+    slugs -= (@micros_to_move(slugs) - micros) / slope
+  }
+
+  slugs
+}
