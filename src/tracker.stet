@@ -1,0 +1,96 @@
+// Follows the timing marks, to learn which band is installed, where it is and how fast it's moving.
+
+import ./label
+import ./machine { Machine, Mark, Span, Timestamp }
+
+// The speed is averaged over this many gaps, which evens out the sensor's jitter. A label is
+// longer, so they have all been seen by the time that the position is known.
+const speed_gaps = 16
+
+// Where the band was at a mark.
+pub data Position {
+  band_id: u8,
+  slug_count: Size,
+  // The slug that was in front of column 0.
+  slug: Size,
+  at: Timestamp,
+  // How long the band took to move its last `speed_gaps` slugs.
+  recent_time: Duration,
+}
+
+// How long after the mark the band will have moved this many steps.
+pub fn Position.time_to_move(self, steps: Int, machine: Machine) -> Duration {
+  @recent_time * steps / (speed_gaps * machine.slug_pitch)
+}
+
+// How many steps the band needs to use up this much time, rounded up.
+pub fn Position.steps_in(self, time: Duration, machine: Machine) -> Int {
+  (time * (speed_gaps * machine.slug_pitch)).micros().ceil_div(@recent_time.micros())
+}
+
+// A band's id, and a number of marks since its label.
+data Count { band_id: u8, marks: Size }
+
+pub type Tracker {
+  pub readonly shortest_gap: Span,
+  pub readonly longest_gap: Span,
+  pub readonly last_mark_at: Timestamp? = none,
+  // How many marks have come since the last one that was missed or false.
+  pub readonly unbroken_marks: Size = 0,
+  widths: u32 = 0,
+  recent_marks: [Timestamp; speed_gaps] = [0s; speed_gaps],
+  since_label: Count? = none,
+  // The count from one label to the next. It outlasts a missed mark, so that one label is then
+  // enough to find the position again.
+  revolution: Count? = none,
+}
+
+pub fn Tracker.new(machine: Machine) -> Tracker {
+  Tracker { shortest_gap: machine.shortest_gap, longest_gap: machine.longest_gap }
+}
+
+// Takes the next mark, and returns the band's position if that's known.
+pub fn Tracker.observe(edit self, mark: Mark) -> Position? {
+  if not @is_on_time(mark.at) {
+    @unbroken_marks = 0
+    @since_label = none
+  }
+
+  oldest = replace(edit @recent_marks[@unbroken_marks % speed_gaps], mark.at)
+  @last_mark_at = mark.at
+  @unbroken_marks += 1
+  @widths = (@widths <<% 1) | u32(mark.is_wide)
+  if edit @since_label is some(count) { count.marks += 1 }
+
+  if @unbroken_marks >= label.size and label.read_id(@widths) is some(band_id) {
+    if @since_label?.band_id == band_id {
+      @revolution = @since_label
+    } else if @revolution?.band_id != band_id {
+      @revolution = none
+    }
+
+    @since_label = Count { band_id, marks: 0 }
+  }
+
+  count = try @since_label
+  revolution = try @revolution
+  if count.marks >= revolution.marks {
+    // The label didn't come round when it should have, so neither count can be trusted.
+    @since_label = none
+    @revolution = none
+    return none
+  }
+
+  Position {
+    band_id: count.band_id,
+    slug_count: revolution.marks,
+    slug: count.marks,
+    at: mark.at,
+    recent_time: mark.at - oldest,
+  }
+}
+
+// A late mark means that one was missed, and an early one that the sensor saw one that isn't there.
+pub fn Tracker.is_on_time(self, at: Timestamp) -> Bool {
+  @last_mark_at is some(last) and @shortest_gap <= at - last <= @longest_gap
+}
