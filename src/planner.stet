@@ -1,0 +1,90 @@
+// Chooses when to strike each column of a line.
+//
+// Plans are made in steps of the band's travel and not in time, so they stay good as its speed
+// drifts. A letter only ever meets a column on a whole step, so the most hammers are in flight on
+// whole steps too, and it's enough to count them there.
+
+import ./band { Band }
+import ./machine { Column, Machine }
+
+// The hammer is in flight from `first_step` to `step`, when its letter is in front of it. Steps
+// count from the mark at which the plan was made.
+pub data Strike { column: Column, first_step: Int, step: Int }
+
+// A column that has yet to be given a strike.
+data Request {
+  column: Column,
+  // The first slug with its letter that it can reach.
+  slug: Size,
+  // When it would be struck if it had to let that slug pass.
+  second_chance: Int,
+}
+
+pub type Planner {
+  machine: Machine,
+  // For each column, how many whole steps pass during a flight, when the band is at its fastest.
+  flight_steps: List<Size>,
+  // The latest plan, in order of first_step.
+  pub readonly strikes: List<Strike> = [],
+  // These are only kept so that each line can reuse their memory.
+  requests: List<Request> = [],
+  in_flight: List<u16> = [],
+}
+
+pub fn Planner.new(machine: Machine) -> Planner {
+  flight_steps =
+    machine.flight_times.map(time => Size(time * machine.slug_pitch / machine.shortest_gap))
+
+  Planner { machine, flight_steps }
+}
+
+// Plans a strike for each letter of `line` that the band has. `origin` is the slug that's in front
+// of column 0 at step 0, and no hammer is in flight before step `start`.
+pub fn Planner.plan(edit self, line: [Char], band: Band, origin: Size, start: Size) {
+  require line.size <= @flight_steps.size
+
+  @requests.clear()
+  for column, letter in line {
+    if letter == ' ' { continue }
+    reach = start + @flight_steps[column] + column * @machine.column_pitch
+    slug = band.next_slug_with(letter, origin + reach.ceil_div(@machine.slug_pitch)) else continue
+    second_chance = @meeting_step(slug_after(band, letter, slug) - origin, column)
+    @requests.push(Request { column, slug, second_chance })
+  }
+
+  // The columns that would hold the line up longest get the first pick of the power. Otherwise a
+  // common letter could make a rare one wait for a whole revolution.
+  @requests.sort_by_int(request => -request.second_chance)
+
+  @strikes.clear()
+  @in_flight.clear()
+  for i in 0..@requests.size {
+    column = @requests[i].column
+    var slug = @requests[i].slug
+    while not @reserve(column, @meeting_step(slug - origin, column)) {
+      slug = slug_after(band, line[column], slug)
+    }
+  }
+
+  @strikes.sort_by_int(strike => strike.first_step)
+}
+
+// When a column meets the slug that's this many behind the origin.
+fn Planner.meeting_step(self, slugs_behind: Int, column: Column) -> Int {
+  slugs_behind * @machine.slug_pitch - column * @machine.column_pitch
+}
+
+// Adds a strike to the plan, if there's power to spare for the whole of its flight.
+fn Planner.reserve(edit self, column: Column, step: Int) -> Bool {
+  first_step = step - @flight_steps[column]
+  @in_flight.grow_to(step + 1, 0)
+  if @in_flight[first_step..=step].has(@machine.power_limit) { return false }
+
+  for edit hammers in @in_flight[first_step..=step] { hammers += 1 }
+  @strikes.push(Strike { column, first_step, step })
+  true
+}
+
+fn slug_after(band: Band, letter: Char, slug: Size) -> Size {
+  band.next_slug_with(letter, slug + 1) else panic("a letter that came by once will come again")
+}
