@@ -1,17 +1,7 @@
 // The only code that moves the printer. The planner proposes strikes, and this refuses any that
 // would strike a column twice, overload the power supply or hit moving paper.
 
-import ./machine { Column, Machine, Timestamp }
-
-// The printer's moving parts. Both operations set a hardware timer, and return without waiting.
-pub port Mechanism {
-  // Fires a column's hammer at `at`. If that time has passed, it does nothing and returns false.
-  fire(column: Column, at: Timestamp) -> Bool
-
-  // Feeds one line, starting at `at`, or at once if that time has passed. Returns the time by
-  // which the paper will be at rest again.
-  advance_paper(at: Timestamp) -> Timestamp
-}
+import ../machine { Column, Machine, Mechanism, Timestamp }
 
 // A character that wasn't printed, because the band doesn't have it.
 pub data Missing { column: Column, letter: Char }

@@ -1,4 +1,4 @@
-import ./band { Band }
+import ../band { Band }
 import ./spinning_band { timing_track }
 
 // Returns each slug at which a label is read, and its id.

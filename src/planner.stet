@@ -4,8 +4,8 @@
 // drifts. A letter only ever meets a column on a whole step, so the most hammers are in flight on
 // whole steps too, and it's enough to count them there.
 
-import ./band { Band }
-import ./machine { Column, Machine }
+import ../band { Band }
+import ../machine { Column, Machine }
 
 // The hammer is in flight from `first_step` to `step`, when its letter is in front of it. Steps
 // count from the mark at which the plan was made.

@@ -1,4 +1,4 @@
-import ./machine { Pitch }
+import ../machine { Pitch }
 import ./samples { machine_with }
 
 // A is common, D appears once, and Z not at all.

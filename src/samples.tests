@@ -1,6 +1,6 @@
 // A machine for the tests to share.
 
-import ./machine { Machine, PowerLimit, Span }
+import ../machine { Machine, PowerLimit, Span }
 
 // Its hammers take from 1,050 to 1,350 microseconds.
 pub fn machine_with(columns: Size, power_limit: PowerLimit) -> Machine {

@@ -3,8 +3,8 @@
 
 import math { tau }
 import random
-import ./band { Band }
-import ./machine { Mark, Span, Timestamp }
+import ../band { Band }
+import ../machine { Mark, Span, Timestamp }
 
 pub type Flutter = F64 where 0.0 <= it <= 0.25
 

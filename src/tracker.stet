@@ -1,7 +1,7 @@
 // Follows the timing marks, to learn which band is installed, where it is and how fast it's moving.
 
 import ./label
-import ./machine { Machine, Mark, Span, Timestamp }
+import ../machine { Machine, Mark, Span, Timestamp }
 
 // The speed is averaged over this many gaps, which evens out the sensor's jitter. A label is
 // longer, so they have all been seen by the time that the position is known.

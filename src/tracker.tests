@@ -1,4 +1,4 @@
-import ./band { Band }
+import ../band { Band }
 import ./samples { machine_with }
 import ./spinning_band { Motion, SpinningBand }
 

@@ -1,6 +1,8 @@
 // A band's letters, and an index of where each one appears.
 
-import ./label
+pub module
+
+import ./src/label
 
 // A slug is one raised letter on the band. Slugs are numbered in the order that they pass a hammer.
 pub type Slug = u16

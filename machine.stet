@@ -1,4 +1,6 @@
-// What the driver has to know about a printer, and what the printer's sensor tells it.
+// The printer as the driver sees it: its measurements, its sensor and its moving parts.
+
+pub module
 
 // A reading of the printer's timer, which never goes back. Its zero can be anywhere.
 pub type Timestamp = Duration
@@ -34,3 +36,13 @@ pub data Machine {
 } where shortest_gap <= longest_gap and longest_gap < shortest_gap * 2
 
 pub fn Machine.columns(self) -> Size { @flight_times.size }
+
+// The printer's moving parts. Both operations set a hardware timer, and return without waiting.
+pub port Mechanism {
+  // Fires a column's hammer at `at`. If that time has passed, it does nothing and returns false.
+  fire(column: Column, at: Timestamp) -> Bool
+
+  // Feeds one line, starting at `at`, or at once if that time has passed. Returns the time by
+  // which the paper will be at rest again.
+  advance_paper(at: Timestamp) -> Timestamp
+}
