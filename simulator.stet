@@ -1,0 +1,135 @@
+// A simulated band printer. It puts on the paper whichever letter is in front of a hammer when that
+// lands, and it panics if the driver breaks one of the printer's rules.
+
+pub module
+
+import ./band { Band }
+import ./machine { Column, Machine, Mark, Mechanism, Span, Timestamp }
+import ./src/label
+import ./src/spinning_band { SpinningBand }
+
+pub type Motion = spinning_band.Motion
+pub type Flutter = spinning_band.Flutter
+
+// What can go wrong at the sensor. It can miss a mark, misread its width, or report the last one a
+// second time.
+pub type Fault = missed | misread | doubled
+
+// A letter that's further off center than this, in slugs, is partly cut off.
+const clipping_distance = 0.125
+
+data Flight { fired_at: Timestamp, strikes_at: Timestamp }
+
+pub type Printer {
+  machine: Machine,
+  band: SpinningBand,
+  feed_time: Span,
+  // The time of the latest mark.
+  pub readonly now: Timestamp = 0s,
+  // How long after a mark the driver's orders arrive.
+  pub latency: Duration = 0s,
+  // The lines that have been fed out, without their trailing spaces.
+  pub readonly paper: List<Text> = [],
+  // The most hammers that have been in flight at once.
+  pub readonly peak_load: Size = 0,
+  // The furthest that a letter has been off center, in slugs.
+  pub readonly worst_aim: F64 = 0.0,
+  // What's been struck in each column of the current line.
+  line: List<Char?>,
+  flights: List<Flight> = [],
+  paper_rests_at: Timestamp = 0s,
+  faults: Deque<Fault> = Deque(),
+  // How many marks the sensor has reported since it last lost or invented one.
+  good_marks: Size = 0,
+  // A driver can only know the position if a whole label is among those marks.
+  has_shown_label: Bool = false,
+}
+
+pub fn Printer.new(
+  machine: Machine,
+  band: Band,
+  motion: Motion = Motion {},
+  feed_time: Span = 14ms,
+) -> Printer {
+  line = List<Char?>.filled(machine.columns(), none)
+  Printer { machine, band: SpinningBand(band, motion), feed_time, line }
+}
+
+// Makes the next mark go wrong. Several faults go to as many marks in a row.
+pub fn Printer.inject(edit self, fault: Fault) { @faults.push_back(fault) }
+
+// Runs the printer until its sensor reports a mark.
+pub fn Printer.next_mark(edit self) -> Mark {
+  var fault = @faults.pop_front()
+  while fault == :missed {
+    _ = @band.next_mark()
+    @good_marks = 0
+    @has_shown_label = false
+    fault = @faults.pop_front()
+  }
+
+  if fault == :doubled {
+    // The echo can stand in for the mark that it repeats.
+    @good_marks = 1
+    @has_shown_label = false
+    @now += 1us
+    return Mark { at: @now, is_wide: false }
+  }
+
+  mark = @band.next_mark()
+  @now = mark.at
+  @good_marks += 1
+  if @band.slug_at_sensor() == 0 and @good_marks >= label.size { @has_shown_label = true }
+  Mark { at: mark.at, is_wide: mark.is_wide != (fault == :misread) }
+}
+
+pub Printer is Mechanism {
+  fn fire(edit self, column: Column, at: Timestamp) -> Bool {
+    if at < @now + @latency { return false }
+    if not @has_shown_label {
+      panic("a hammer was fired while the band's position was unknown")
+    }
+
+    if at > @now + @machine.longest_gap { panic("a hammer was set to fire after a mark is due") }
+    if at < @paper_rests_at { panic("a hammer was fired at moving paper") }
+    if @line[column] is not none { panic("column {column} was struck twice") }
+
+    strikes_at = at + @machine.flight_times[column]
+    @draw_power(Flight { fired_at: at, strikes_at })
+
+    slugs_from_sensor = F64(column * @machine.column_pitch) / F64(@machine.slug_pitch)
+    (letter, off_center) = @band.letter_at(slugs_from_sensor, strikes_at)
+    if off_center > clipping_distance { panic("the letter in column {column} was clipped") }
+    @worst_aim = max(@worst_aim, off_center)
+    @line[column] = letter
+    true
+  }
+
+  fn advance_paper(edit self, at: Timestamp) -> Timestamp {
+    start = max(at, @now + @latency)
+    if start < @paper_rests_at { panic("the paper was advanced while it was still moving") }
+    if @flights.any(flight => start < flight.strikes_at + @machine.rebound_time) {
+      panic("the paper moved before the hammers had cleared")
+    }
+
+    var text = ""
+    for struck in @line { text.push_char(struck else ' ') }
+    @paper.push(text.trim_end())
+    @line.fill(none)
+    @flights.clear()
+    @paper_rests_at = start + @feed_time
+    @paper_rests_at
+  }
+}
+
+fn Printer.draw_power(edit self, flight: Flight) {
+  @flights.push(flight)
+
+  // The load only rises when a hammer is fired.
+  for peak in @flights {
+    if not (flight.fired_at <= peak.fired_at <= flight.strikes_at) { continue }
+    load = @flights.count(other => other.fired_at <= peak.fired_at <= other.strikes_at)
+    if load > @machine.power_limit { panic("{load} hammers were in flight at once") }
+    @peak_load = max(@peak_load, load)
+  }
+}

@@ -1,0 +1,84 @@
+// The driver's tests rely on the simulator to catch it out, so these break each rule by hand.
+
+import runtime
+import sim
+import tasks
+import ./src/samples { machine_with }
+
+// A steady band that moves a step every 133 microseconds, just as slug 0 passes the sensor.
+fn printer_at_label() -> Printer {
+  band = Band(1, "ABCDEFGHIJKLMNOPQRSTUVWXYZ")
+  var printer = Printer(machine_with(4, 2), band, Motion { flutter: 0.0, jitter: 0us })
+  while not printer.has_shown_label { _ = printer.next_mark() }
+  printer
+}
+
+// Fires a hammer so that it lands this many steps after the latest mark.
+fn Printer.strike(edit self, column: Column, steps: Int) {
+  at = @now + 133us * steps - @machine.flight_times[column]
+  with Mechanism = edit self { expect Mechanism.fire(column, at) }
+}
+
+fn Printer.advance(edit self, delay: Duration) {
+  at = @now + delay
+  with Mechanism = edit self { _ = Mechanism.advance_paper(at) }
+}
+
+test "the paper gets the letter that's in front of each hammer" {
+  var printer = printer_at_label()
+  printer.strike(0, 8)
+  printer.strike(2, 10)
+  printer.advance(2130us)
+  expect printer.paper == ["C E"] and printer.peak_load == 2
+}
+
+test "an order that arrives after its time is refused" {
+  var printer = printer_at_label()
+  printer.latency = 15us
+  at = printer.now + 14us
+  with Mechanism = edit printer { expect not Mechanism.fire(0, at) }
+}
+
+table Offense        | complaint: Str {
+  off_center         | "clipped"
+  struck_twice       | "struck twice"
+  overload           | "in flight at once"
+  early_feed         | "before the hammers had cleared"
+  double_feed        | "still moving"
+  moving_paper       | "at moving paper"
+  too_far_ahead      | "after a mark is due"
+  after_missed_mark  | "position was unknown"
+  after_doubled_mark | "position was unknown"
+}
+
+fn commit(offense: Offense) {
+  var printer = printer_at_label()
+  printer.strike(0, 8)
+  match offense {
+    :off_center => printer.strike(1, 10)
+    :struck_twice => printer.strike(0, 12)
+    :overload => {
+      printer.strike(1, 9)
+      printer.strike(2, 10)
+    }
+    :early_feed => printer.advance(1863us)
+    :double_feed => for _ in 0..2 { printer.advance(2ms) }
+    :moving_paper => {
+      printer.advance(2ms)
+      printer.strike(1, 9)
+    }
+    :too_far_ahead => printer.strike(1, 13)
+    :after_missed_mark | :after_doubled_mark => {
+      printer.inject(if offense == :after_missed_mark { :missed } else { :doubled })
+      _ = printer.next_mark()
+      printer.strike(1, 9)
+    }
+  }
+}
+
+test "breaking a rule of the printer is a panic" {
+  sim.allow_panics(1)
+  offense = each(Offense.all)
+  expect tasks.isolated(() => commit(offense)) fails tasks.StopReport { .. }
+  expect (try runtime.last_stop()).message.contains(offense.complaint)
+}
