@@ -34,10 +34,13 @@ pub type Printer {
   pub readonly peak_load: Size = 0,
   // The furthest that a letter has been off center, in slugs.
   pub readonly worst_aim: F64 = 0.0,
+  // The longest that the paper has waited after a line's last hammer cleared.
+  pub readonly worst_feed_delay: Duration = 0s,
+  // When the latest feed ends.
+  pub readonly paper_rests_at: Timestamp = 0s,
   // What's been struck in each column of the current line.
   line: List<Char?>,
   flights: List<Flight> = [],
-  paper_rests_at: Timestamp = 0s,
   faults: Deque<Fault> = Deque(),
   // How many marks the sensor has reported since it last lost or invented one.
   good_marks: Size = 0,
@@ -108,8 +111,10 @@ pub Printer is Mechanism {
   fn advance_paper(edit self, at: Timestamp) -> Timestamp {
     start = max(at, @now + @latency)
     if start < @paper_rests_at { panic("the paper was advanced while it was still moving") }
-    if @flights.any(flight => start < flight.strikes_at + @machine.rebound_time) {
-      panic("the paper moved before the hammers had cleared")
+    if @flights.map(flight => flight.strikes_at).max() is some(last_strike) {
+      delay = start - (last_strike + @machine.rebound_time)
+      if delay < 0s { panic("the paper moved before the hammers had cleared") }
+      @worst_feed_delay = max(@worst_feed_delay, delay)
     }
 
     var text = ""

@@ -24,7 +24,7 @@ pub type Planner {
   machine: Machine,
   // For each column, how many whole steps pass during a flight, when the band is at its fastest.
   flight_steps: List<Size>,
-  // The latest plan, in order of first_step.
+  // What's left of the plan. The earliest first_step is last, where it's cheap to remove.
   pub readonly strikes: List<Strike> = [],
   // These are only kept so that each line can reuse their memory.
   requests: List<Request> = [],
@@ -66,8 +66,12 @@ pub fn Planner.plan(edit self, line: [Char], band: Band, origin: Size, start: Si
     }
   }
 
-  @strikes.sort_by_int(strike => strike.first_step)
+  @strikes.sort_by_int(strike => -strike.first_step)
 }
+
+pub fn Planner.remove(edit self, index: Size) { @strikes.remove(index) }
+
+pub fn Planner.clear(edit self) { @strikes.clear() }
 
 // When a column meets the slug that's this many behind the origin.
 fn Planner.meeting_step(self, slugs_behind: Int, column: Column) -> Int {

@@ -46,7 +46,7 @@ test "each letter gets one strike, on the right slug and within the power limit"
   machine = case.machine()
   line = case.line.map(letter => Char(letter))
   strikes = planned(machine, line, case.origin, start)
-  expect strikes.map(strike => strike.first_step).is_sorted()
+  expect strikes.map(strike => -strike.first_step).is_sorted()
   for column, letter in line {
     expect strikes.count(strike => strike.column == column) == Int(letter is 'A'..='D')
   }
@@ -80,7 +80,7 @@ test "a letter is only let past when there's no power for it" (case: Case, start
 test "a rare letter goes before a common one that would block it" {
   // The A could be struck at step 88, but the only D comes by at step 89.
   strikes = planned(machine_with(2, 1), ['A', 'D'], 0, 80)
-  expect strikes.map(strike => (strike.column, strike.step)) == [(1, 89), (0, 104)]
+  expect strikes.map(strike => (strike.column, strike.step)) == [(0, 104), (1, 89)]
 }
 
 test "a plan leaves nothing behind for the next one" {

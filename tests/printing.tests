@@ -1,0 +1,116 @@
+import ../band { Band }
+import ../bandprinter { Driver, DuplicateBand, Missing }
+import ../machine { Machine, Pitch }
+import ../simulator { Motion, Printer }
+import ../src/samples { machine_with }
+import ./rig { Rig, letters }
+
+type Letter = Char where it is 'A'..='F' | 'Z' | '£' | '€' | ' '
+type Line = List<Letter> where it.size <= 24
+type Page = List<Line> where it.size <= 4
+type Few = u16 where 1 <= it <= 5
+type SmallPitch = Pitch where it <= 8
+type Gap = Int where 515 <= it <= 550
+
+test "a line is printed, and what the band lacks is reported" {
+  var rig = Rig(machine_with(24, 3))
+  report = rig.print("ZONE 7\t£1,200.50 é")
+  expect rig.printer.paper == [" ONE 7 £1,200.50"]
+  expect report.missing == [
+    Missing { column: 0, letter: 'Z' },
+    Missing { column: 6, letter: '\t' },
+    Missing { column: 17, letter: 'é' },
+  ]
+}
+
+test "any page comes out right, on any machine and at any speed" (
+  page: Page,
+  limit: Few,
+  slug_pitch: SmallPitch,
+  column_pitch: SmallPitch,
+  gap: Gap,
+  seed: Int,
+) {
+  machine = Machine { ..machine_with(24, limit), slug_pitch, column_pitch }
+  var rig = Rig(machine, Motion { gap: gap * 1us, seed })
+  for row, line in page {
+    var text = "", expected = "", missing = List<Missing>()
+    for column, letter in line {
+      text.push_char(letter)
+      expected.push_char(if letter is 'Z' | '€' { ' ' } else { letter })
+      if letter is 'Z' | '€' { missing.push(Missing { column, letter }) }
+    }
+
+    expect rig.print(text).missing == missing
+    expect rig.printer.paper.size == row + 1 and rig.printer.paper[row] == expected.trim_end()
+  }
+
+  expect rig.printer.peak_load <= limit
+  expect rig.printer.worst_feed_delay == 0s
+}
+
+test "a line that lines up with the band all at once is held to the power limit" {
+  limit = each(u16(1), u16(2), u16(7))
+  machine = Machine { ..machine_with(40, limit), slug_pitch: 1, column_pitch: 1 }
+  line = "ETAOINSHRDLU£0123456789ETAOIN.,BCFGJKMPQ"
+  var rig = Rig(machine)
+  _ = rig.print(line)
+  expect rig.printer.paper == [line] and rig.printer.peak_load == limit
+}
+
+test "with power to spare, a line takes at most one revolution" (line: Line, seed: Int) {
+  var rig = Rig(machine_with(24, 24), Motion { flutter: 0.0, seed }), text = ""
+  for letter in line { text.push_char(letter) }
+  _ = rig.print("A")
+  start = rig.printer.paper_rests_at
+  _ = rig.print(text)
+
+  // Besides the revolution, there's one flight, a rebound, a feed and two steps of rounding.
+  revolution = 532us * letters.char_count()
+  expect rig.printer.paper_rests_at - start <= revolution + 1350us + 800us + 14ms + 266us
+}
+
+test "blank lines are fed back to back" {
+  var rig = Rig(machine_with(4, 1))
+  _ = rig.print("A")
+  start = rig.printer.paper_rests_at
+  for line in ["", "   ", "Z"] { _ = rig.print(line) }
+  expect rig.printer.paper == ["A", "", "", ""]
+  expect rig.printer.paper_rests_at - start == 3 * 14ms
+}
+
+test "a line is refused if it's too long, or the last one isn't done" {
+  var rig = Rig(machine_with(4, 1))
+  expect rig.driver.load("ABCDE") fails :too_long
+  rig.driver.load("££££    \r\n")
+  expect rig.driver.load("A") fails :busy
+  _ = rig.finish()
+  expect rig.printer.paper == ["££££"] and not rig.driver.is_busy
+}
+
+test "the installed band is picked out from the others" {
+  machine = machine_with(4, 1)
+  bands = [Band(0, letters), Band(9, "ZYXWVUTSRQPONMLKJIHGFEDCBA"), Band(255, "AB".repeat(11))]
+  (installed, expected) = each((0, "AB C"), (1, "ABZC"), (2, "AB"))
+  var rig = Rig { driver: Driver(machine, bands), printer: Printer(machine, bands[installed]) }
+  expect rig.driver.status(0s) == :searching
+  _ = rig.print("ABZC")
+  expect rig.printer.paper == [expected]
+  expect rig.driver.status(rig.printer.now) == :ready(bands[installed].id)
+}
+
+test "nothing is printed with a band that the driver doesn't know" {
+  machine = machine_with(4, 1)
+  (band, is_listed) = each((Band(2, letters), false), (Band(1, letters + "Z"), true))
+  var rig = Rig { driver: Driver(machine, [Band(1, letters)]), printer: Printer(machine, band) }
+  rig.driver.load("ABC")
+  rig.run(500)
+  expect rig.printer.peak_load == 0
+  expect rig.driver.status(rig.printer.now)
+    == if is_listed { :wrong_length(1) } else { :unknown_band(2) }
+}
+
+test "two bands can't share an id" {
+  bands = [Band(1, letters), Band(2, letters), Band(1, letters)]
+  expect Driver(machine_with(4, 1), bands) fails DuplicateBand { id: 1 }
+}
