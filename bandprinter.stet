@@ -76,6 +76,10 @@ pub fn Driver.status(self, now: Timestamp) -> Status {
   if now - last > @tracker.longest_gap { :searching } else { @status_at_last_mark }
 }
 
+// How many orders reached the mechanism too late to fire. Each is tried again, so a few only cost
+// time. If the host is always that slow, this keeps rising and the line never finishes.
+pub fn Driver.late_orders(self) -> Size { @interlock.late_orders }
+
 // Sets the next line to print, with one character for each column. Whitespace at its end is
 // ignored. It waits, if need be, until the band is ready.
 pub fn Driver.load(edit self, line: Str) fails LoadError {

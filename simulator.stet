@@ -18,6 +18,8 @@ pub type Fault = missed | misread | doubled
 // A letter that's further off center than this, in slugs, is partly cut off.
 const clipping_distance = 0.125
 
+const marks_lost_in_change = 100
+
 data Flight { fired_at: Timestamp, strikes_at: Timestamp }
 
 pub type Printer {
@@ -60,6 +62,12 @@ pub fn Printer.new(
 
 // Makes the next mark go wrong. Several faults go to as many marks in a row.
 pub fn Printer.inject(edit self, fault: Fault) { @faults.push_back(fault) }
+
+// Swaps the band, as an operator would. The marks stop while the gate is open.
+pub fn Printer.change_band(edit self, band: Band) {
+  @band.change(band)
+  for _ in 0..marks_lost_in_change { @faults.push_front(:missed) }
+}
 
 // Runs the printer until its sensor reports a mark.
 pub fn Printer.next_mark(edit self) -> Mark {

@@ -14,6 +14,7 @@ pub type Interlock {
   pub readonly unstruck: List<Char> = [],
   pub readonly last_strike_at: Timestamp = long_ago,
   pub readonly paper_rests_at: Timestamp = long_ago,
+  pub readonly late_orders: Size = 0,
   // The power supply has a share for each hammer that it can drive. This has the time at which the
   // latest hammer on each share strikes.
   busy_until: List<Timestamp>,
@@ -34,7 +35,10 @@ pub fn Interlock.fire(edit self, column: Column, at: Timestamp) -> Bool {
 
   if @unstruck[column] == ' ' or at < @paper_rests_at { return false }
   share = @busy_until.find_where(until => until < at) else return false
-  if not Mechanism.fire(column, at) { return false }
+  if not Mechanism.fire(column, at) {
+    @late_orders += 1
+    return false
+  }
 
   strikes_at = at + @machine.flight_times[column]
   @busy_until[share] = strikes_at

@@ -38,6 +38,13 @@ pub fn SpinningBand.new(band: Band, motion: Motion) -> SpinningBand {
   SpinningBand { letters: band.letters, is_wide: timing_track(band), motion, rng, first_slug }
 }
 
+// Puts another band on the same drive, at any position.
+pub fn SpinningBand.change(edit self, band: Band) {
+  @letters = band.letters
+  @is_wide = timing_track(band)
+  @first_slug = @rng.below(band.slug_count)
+}
+
 // Says for each slug whether its mark is wide.
 pub fn timing_track(band: Band) -> List<Bool> {
   var label = "nWWWn"

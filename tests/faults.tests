@@ -1,0 +1,111 @@
+// In each of these, the simulator would panic if a hammer fired while the position was unknown.
+
+import ../band { Band }
+import ../bandprinter { Driver, Missing }
+import ../machine { Machine }
+import ../simulator { Fault, Motion, Printer }
+import ../src/samples { machine_with }
+import ./rig { Rig, letters }
+
+const line = "POLICY 4471-B £980.25 Z."
+const printed = "POLICY 4471-B £980.25  ."
+const missing = [Missing { column: 22, letter: 'Z' }]
+
+type Few = u16 where 1 <= it <= 4
+type Event = run(u8) | fault(Fault) | stall(u8) | latency(u8)
+type Events = List<Event> where it.size <= 20
+
+// Passes on this many marks, and loads the line again each time that it's done. Returns how often.
+fn keep_printing(edit rig: Rig, marks: Int) -> Int {
+  var lines = 0
+  for _ in 0..marks {
+    report = rig.step() else continue
+    expect report.missing == missing
+    lines += 1
+    rig.driver.load(line)
+  }
+
+  lines
+}
+
+test "a line survives a fault at any mark" {
+  fault = each(Fault.all)
+  var warm = Rig(machine_with(24, 2))
+  _ = warm.print(line)
+  warm.driver.load(line)
+
+  // That's more marks than the feed and the line take.
+  for marks_before in 0..150 {
+    var rig = copy warm
+    lines = keep_printing(edit rig, marks_before)
+    rig.printer.inject(fault)
+    expect rig.finish().missing == missing
+    expect rig.printer.paper == List<Text>.filled(lines + 2, printed)
+  }
+}
+
+test "lines survive any run of faults and delays" (events: Events, limit: Few, seed: Int) {
+  var rig = Rig(machine_with(24, limit), Motion { jitter: 4us, seed }), lines = 1
+  rig.driver.load(line)
+  for event in events {
+    match event {
+      :run(marks) => lines += keep_printing(edit rig, marks)
+      :fault(fault) => rig.printer.inject(fault)
+      :stall(marks) => for _ in 0..marks { rig.printer.inject(:missed) }
+      :latency(micros) => rig.printer.latency = Int(micros) * 3us
+    }
+  }
+
+  rig.printer.latency = 0s
+  expect rig.finish().missing == missing
+  expect rig.printer.paper == List<Text>.filled(lines, printed)
+}
+
+test "a missed mark shows in the status, even before another mark comes" {
+  var rig = Rig(machine_with(24, 2))
+  _ = rig.print(line)
+  expect rig.driver.status(rig.printer.now + 560us) == :ready(1)
+  expect rig.driver.status(rig.printer.now + 561us) == :searching
+
+  rig.printer.inject(:missed)
+  rig.run(1)
+  expect rig.driver.status(rig.printer.now) == :searching
+  rig.run(letters.char_count() + 20)
+  expect rig.driver.status(rig.printer.now) == :ready(1)
+}
+
+test "nothing fires on a band that's too slow or too fast" {
+  var rig = Rig(machine_with(24, 2), Motion { gap: each(266us, 490us, 580us, 1064us) })
+  rig.driver.load(line)
+  rig.run(1000)
+  expect rig.printer.peak_load == 0 and rig.driver.status(rig.printer.now) == :searching
+}
+
+test "a line is finished with the band that replaces its first one" (seed: Int) {
+  machine = machine_with(24, 1)
+  (first, second) = (Band(1, "A".repeat(30)), Band(2, "-AZ".repeat(9)))
+  var rig = Rig {
+    driver: Driver(machine, [first, second]),
+    printer: Printer(machine, first, Motion { seed }),
+  }
+
+  rig.driver.load("AAAAAAAAAAZZQ")
+  while rig.printer.peak_load == 0 { rig.run(1) }
+  rig.printer.change_band(second)
+  expect rig.finish().missing == [Missing { column: 12, letter: 'Q' }]
+  expect rig.printer.paper == ["AAAAAAAAAAZZ"]
+  expect rig.driver.status(rig.printer.now) == :ready(2)
+}
+
+test "a host that's too slow is told so, and a longer longest_gap gives it time" {
+  var rig = Rig(machine_with(24, 2), Motion { flutter: 0.0 })
+  rig.printer.latency = 300us
+  rig.driver.load(line)
+  rig.run(2000)
+  expect rig.driver.late_orders() > 0
+
+  rig = Rig(Machine { ..machine_with(24, 2), longest_gap: 850us })
+  rig.printer.latency = 300us
+  _ = rig.print(line)
+  expect rig.printer.paper == [printed] and rig.driver.late_orders() == 0
+}
