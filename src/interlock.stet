@@ -6,6 +6,8 @@ import ../machine { Column, Machine, Mechanism, Timestamp }
 // A character that wasn't printed, because the band doesn't have it.
 pub data Missing { column: Column, letter: Char }
 
+data Flight { fired_at: Timestamp, strikes_at: Timestamp }
+
 const long_ago: Timestamp = -(1 << 60) * 1us
 
 pub type Interlock {
@@ -18,20 +20,69 @@ pub type Interlock {
   // The power supply has a share for each hammer that it can drive. This has the time at which the
   // latest hammer on each share strikes.
   busy_until: List<Timestamp>,
+  // Every hammer that has ever been fired.
+  flights: ProofOnly<List<Flight>> = proof_only([]),
+  // The current line as it was loaded, and the columns of it that have been fired.
+  pub readonly line: ProofOnly<List<Char>> = proof_only([]),
+  pub readonly fired: ProofOnly<List<Column>> = proof_only([]),
 }
+  // There's no moment at which more hammers are in flight than the power limit allows.
+  claim every time: Timestamp { in_flight(@flights, time) <= @machine.power_limit }
+  claim every time: Timestamp {
+    in_flight(@flights, time) <= @busy_until.count(until => until >= time)
+  }
+  claim @busy_until.size == @machine.power_limit
+  claim every flight in @flights { flight.strikes_at <= @last_strike_at }
+
+  // A column is either untouched, or it had a letter and has been fired exactly once.
+  claim @unstruck.size == @line.size
+  claim every column in @fired { column < @line.size }
+  claim every column in 0..@line.size {
+    if @unstruck[column] == @line[column] {
+      @times_fired(column) == 0
+    } else {
+      @times_fired(column) == 1 and @unstruck[column] == ' '
+    }
+  }
+
+spec fn in_flight(flights: [Flight], time: Timestamp) -> Int {
+  flights.count(flight => flight.fired_at <= time <= flight.strikes_at)
+}
+
+pub spec fn Interlock.times_fired(self, column: Int) -> Int { @fired.count(each => each == column) }
 
 pub fn Interlock.new(machine: Machine) -> Interlock {
   Interlock { machine, busy_until: List.filled(machine.power_limit, long_ago) }
 }
 
 pub fn Interlock.start_line(edit self, line: Str) {
+  claim @line == line.char_list() and @fired.size == 0
+  claim @flights == old @flights
+
   @unstruck.clear()
   for letter in line.chars { @unstruck.push(letter) }
+  @line = proof_only(@unstruck)
+  @fired = proof_only([])
 }
 
 // Fires a hammer at `at` if that's safe, and returns whether it did.
 pub fn Interlock.fire(edit self, column: Column, at: Timestamp) -> Bool {
   require column < @unstruck.size, column < @machine.columns()
+
+  // The records that the type's claims speak of are exactly the orders that the mechanism took.
+  claim Mechanism.fire.calls.size <= 1
+  claim before Mechanism.fire(ordered, ordered_at) { ordered == column and ordered_at == at }
+  claim result == (Mechanism.fire returned true)
+  claim @line == old @line
+  claim if result {
+    flight = Flight { fired_at: at, strikes_at: at + @machine.flight_times[column] }
+    @flights == old @flights + [flight] and @fired == old @fired + [column]
+  } else {
+    @flights == old @flights and @fired == old @fired
+  }
+
+  claim before Mechanism.fire(_, ordered_at) { ordered_at >= old @paper_rests_at }
+  claim Mechanism.advance_paper never called and @paper_rests_at == old @paper_rests_at
 
   if @unstruck[column] == ' ' or at < @paper_rests_at { return false }
   share = @busy_until.find_where(until => until < at) else return false
@@ -44,11 +95,23 @@ pub fn Interlock.fire(edit self, column: Column, at: Timestamp) -> Bool {
   @busy_until[share] = strikes_at
   @last_strike_at = max(@last_strike_at, strikes_at)
   @unstruck[column] = ' '
+  @flights = proof_only(@flights + [Flight { fired_at: at, strikes_at }])
+  @fired = proof_only(@fired + [column])
   true
 }
 
 // Advances the paper as soon as the last hammer clears, and returns the letters that are left.
 pub fn Interlock.finish_line(edit self, now: Timestamp) -> List<Missing> {
+  claim before Mechanism.advance_paper(at) {
+    every flight in old @flights { at >= flight.strikes_at + old @machine.rebound_time }
+  }
+
+  claim Mechanism.advance_paper.calls.size == 1 and Mechanism.fire never called
+  claim last Mechanism.advance_paper returned rests_at and @paper_rests_at == rests_at
+  claim @flights == old @flights and @fired == old @fired and @line == old @line
+  claim @unstruck == old @unstruck
+  claim lists_letters(result, @unstruck)
+
   clears_at = @last_strike_at + @machine.rebound_time
   @paper_rests_at = Mechanism.advance_paper(max(now, max(clears_at, @paper_rests_at)))
 
@@ -57,6 +120,15 @@ pub fn Interlock.finish_line(edit self, now: Timestamp) -> List<Missing> {
     if letter != ' ' { missing.push(Missing { column, letter }) }
   }
 
-  @unstruck.clear()
   missing
+}
+
+// Says that `missing` has each letter of `line` that isn't a space, in its column, and no others.
+pub spec fn lists_letters(missing: [Missing], line: [Char]) -> Bool {
+  (every each in missing {
+    each.column < line.size and each.letter == line[each.column] and each.letter != ' '
+  })
+    and every column in 0..line.size {
+      line[column] == ' ' or any each in missing { each.column == column }
+    }
 }
