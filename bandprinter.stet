@@ -7,8 +7,9 @@
 pub module
 
 import ./band { Band }
-import ./machine { Machine, Mark, Timestamp }
+import ./machine { Machine, Mark, Mechanism, Timestamp }
 import ./src/interlock { Interlock }
+import ./src/label
 import ./src/planner { Planner }
 import ./src/tracker { Position, Tracker }
 
@@ -55,9 +56,13 @@ pub type Driver {
   // How far the band has moved since the plan was made.
   steps_moved: Size = 0,
 }
+  claim @tracker.shortest_gap == @interlock.machine.shortest_gap
+  claim @tracker.longest_gap == @interlock.machine.longest_gap
 
 // `bands` has every band that an operator might install.
 pub fn Driver.new(machine: Machine, bands: [Band]) -> Driver fails DuplicateBand {
+  claim if succeeds { result.interlock.machine == machine }
+
   for i, band in bands {
     if bands[..i].any(other => other.id == band.id) { fail DuplicateBand { id: band.id } }
   }
@@ -83,6 +88,13 @@ pub fn Driver.late_orders(self) -> Size { @interlock.late_orders }
 // Sets the next line to print, with one character for each column. Whitespace at its end is
 // ignored. It waits, if need be, until the band is ready.
 pub fn Driver.load(edit self, line: Str) fails LoadError {
+  claim fails == (old @is_busy or line.trim_end().char_count() > @interlock.machine.columns())
+  claim if succeeds {
+    @interlock.line == line.trim_end().char_list() and @interlock.fired.size == 0
+  }
+
+  claim if fails { identical(self, old self) }
+
   if @is_busy { fail :busy }
   text = line.trim_end()
   if text.char_count() > @interlock.machine.columns() { fail :too_long }
@@ -93,7 +105,40 @@ pub fn Driver.load(edit self, line: Str) fails LoadError {
 
 // Call this for every mark, even between lines. Returns a report once the line's last hammer and
 // its paper feed have been ordered, and the next line can then be loaded.
-pub fn Driver.on_mark(edit self, mark: Mark) -> Report? uses machine.Mechanism {
+pub fn Driver.on_mark(edit self, mark: Mark) -> Report? uses Mechanism {
+  claim never uses Mechanism except [Interlock.fire, Interlock.finish_line]
+  claim @interlock.line == old @interlock.line and @interlock.machine == old @interlock.machine
+
+  // A mark that's late or early starts the count of unbroken marks again. Nothing fires until that
+  // count is as long as a label, or is ever set to fire after the next mark would be overdue.
+  spec gap_is_right = old @tracker.last_mark_at is some(previous)
+    and old @interlock.machine.shortest_gap
+      <= mark.at - previous
+      <= old @interlock.machine.longest_gap
+  spec unbroken_marks = if gap_is_right { old @tracker.unbroken_marks + 1 } else { 1 }
+  claim @tracker.unbroken_marks == unbroken_marks and @tracker.last_mark_at == mark.at
+  claim before Mechanism.fire(_, at) {
+    unbroken_marks >= label.size and at <= mark.at + old @interlock.machine.longest_gap
+  }
+
+  // A finished line had each of its letters either fired exactly once or reported, and a letter is
+  // only reported if the installed band lacks it.
+  claim if result is some(report) {
+    every column, letter in @interlock.line {
+      is_reported = any each in report.missing { each.column == column and each.letter == letter }
+      @interlock.times_fired(column) == Int(letter != ' ' and not is_reported)
+    }
+  }
+
+  claim if result is some(report) {
+    any band in @bands {
+      @status_at_last_mark == :ready(band.id)
+        and every each in report.missing { not band.has(each.letter) }
+    }
+  }
+
+  claim Mechanism.advance_paper.calls.size == Int(result is not none)
+
   position = @tracker.observe(mark) else return @pause(:searching)
   id = position.band_id
   installed = @bands.find_where(band => band.id == id) else return @pause(:unknown_band(id))
@@ -139,6 +184,9 @@ fn Driver.plan(edit self, installed: Size, position: Position) {
 // Orders each hammer that has to fire before the next mark is overdue. One that can't be fired
 // leaves its column unstruck, for the next plan.
 fn Driver.fire_due_hammers(edit self, position: Position) {
+  claim before Mechanism.fire(_, at) { at <= position.at + old @tracker.longest_gap }
+  claim @interlock.line == old @interlock.line and @interlock.machine == old @interlock.machine
+
   @steps_moved += @interlock.machine.slug_pitch
   deadline = position.at + @tracker.longest_gap
 

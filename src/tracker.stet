@@ -44,6 +44,8 @@ pub type Tracker {
   // enough to find the position again.
   revolution: Count? = none,
 }
+  // Marks are only counted from a label that was read whole, with none missed in it or since.
+  claim if @since_label is some(count) { @unbroken_marks >= label.size + count.marks }
 
 pub fn Tracker.new(machine: Machine) -> Tracker {
   Tracker { shortest_gap: machine.shortest_gap, longest_gap: machine.longest_gap }
@@ -51,6 +53,13 @@ pub fn Tracker.new(machine: Machine) -> Tracker {
 
 // Takes the next mark, and returns the band's position if that's known.
 pub fn Tracker.observe(edit self, mark: Mark) -> Position? {
+  claim @unbroken_marks == if (old self).is_on_time(mark.at) { old @unbroken_marks + 1 } else { 1 }
+  claim @last_mark_at == mark.at
+  claim @shortest_gap == old @shortest_gap and @longest_gap == old @longest_gap
+  claim if result is some(position) {
+    position.at == mark.at and @unbroken_marks >= label.size + position.slug
+  }
+
   if not @is_on_time(mark.at) {
     @unbroken_marks = 0
     @since_label = none
