@@ -18,6 +18,20 @@ pub type Band {
   ascii_slugs: List<List<Slug>>,
   other_slugs: Map<Char, List<Slug>>,
 }
+  claim @letters.size == @slug_count and @ascii_slugs.size == 128
+  claim is_indexed(@letters, @ascii_slugs, @other_slugs)
+
+// Says that the index has an entry for exactly the letters that are on the band.
+spec fn is_indexed(letters: [Char], ascii: [List<Slug>], other: Map<Char, List<Slug>>) -> Bool {
+  every letter: Char {
+    letters.has(letter)
+      == if Int(letter) < 128 {
+        Int(letter) < ascii.size and ascii[Int(letter)].size > 0
+      } else {
+        other.get(letter) is some(slugs) and slugs.size > 0
+      }
+  }
+}
 
 pub data BadBandLength { slug_count: Int }
 
@@ -29,11 +43,15 @@ BadBandLength is Shown {
 
 // `id` is the number in the band's label, and `letters` has the letter on each slug, from slug 0.
 pub fn Band.new(id: u8, letters: Str) -> Band fails BadBandLength {
+  claim if succeeds { result.id == id and result.letters == letters.char_list() }
+
   chars = letters.char_list()
   slug_count = SlugCount.of(chars.size) else fail BadBandLength { slug_count: chars.size }
 
   var ascii_slugs = List.filled(128, List<Slug>()), other_slugs = Map<Char, List<Slug>>()
   for slug, letter in chars {
+    invariant ascii_slugs.size == 128 and is_indexed(chars[..slug], ascii_slugs, other_slugs)
+
     if Int(letter) < 128 {
       ascii_slugs[Int(letter)].push(Slug(slug))
     } else {
@@ -51,7 +69,11 @@ pub fn Band.slugs_with(self, letter: Char) -> [Slug] {
   slugs
 }
 
-pub fn Band.has(self, letter: Char) -> Bool { not @slugs_with(letter).is_empty() }
+pub fn Band.has(self, letter: Char) -> Bool {
+  claim result == @letters.has(letter)
+
+  not @slugs_with(letter).is_empty()
+}
 
 // Returns the first slug from `from` on that carries a letter. Both numbers keep counting past the
 // end of the band, into its later revolutions.

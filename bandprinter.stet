@@ -133,7 +133,7 @@ pub fn Driver.on_mark(edit self, mark: Mark) -> Report? uses Mechanism {
   claim if result is some(report) {
     any band in @bands {
       @status_at_last_mark == :ready(band.id)
-        and every each in report.missing { not band.has(each.letter) }
+        and every each in report.missing { not band.letters.has(each.letter) }
     }
   }
 
