@@ -32,9 +32,9 @@ pub type Planner {
 }
 
 pub fn Planner.new(machine: Machine) -> Planner {
-  flight_steps =
-    machine.flight_times.map(time => Size(time * machine.slug_pitch / machine.shortest_gap))
-
+  // The timer rounds to a microsecond, which could otherwise make two planned flights touch.
+  flights = machine.flight_times.map(time => time + 1us)
+  flight_steps = flights.map(time => Size(time * machine.slug_pitch / machine.shortest_gap))
   Planner { machine, flight_steps }
 }
 

@@ -30,11 +30,9 @@ fn letter_at(machine: Machine, origin: Size, column: Size, step: Int) -> Char? {
 
 // The first whole step after firing, for a strike at `step` on a band that's at its fastest.
 fn first_step_of(machine: Machine, column: Size, step: Int) -> Int {
+  flight = machine.flight_times[column] + 1us  // This allows for the timer's rounding.
   var first = step
-  while machine.shortest_gap * (step - first + 1)
-      <= machine.flight_times[column] * machine.slug_pitch {
-    first -= 1
-  }
+  while machine.shortest_gap * (step - first + 1) <= flight * machine.slug_pitch { first -= 1 }
 
   first
 }
