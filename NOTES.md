@@ -21,3 +21,15 @@ SPEC.md describes no particular printer, so these are decided here.
 6. The paper moves as soon as a line's last hammer clears, and no sooner. Nothing fires while it
    moves.
 7. A line finishes in few revolutions: within one, unless the power limit gets in the way.
+
+## Other rules
+- A band is first identified by two labels a revolution apart, so that its length is checked too.
+  After a missed mark, one whole label is enough. A label that's misread starts the identification
+  again.
+- A line that's interrupted resumes with the columns that are left. If the band was changed, those
+  are printed or reported by the new one.
+- Nothing is printed, not even a blank line, while the band is unknown or has the wrong length.
+- Each Unicode character takes one column. A tab or another control character isn't obeyed: it's
+  reported as missing, like any character that the band lacks, and its column stays blank.
+- Whitespace at the end of a line is ignored, and doesn't count toward its length.
+- A band has from 21 to 65,536 slugs and an id from 0 to 255. No two bands may share an id.
