@@ -94,6 +94,9 @@ pub fn Driver.load(edit self, line: Str) fails LoadError {
   }
 
   claim if fails { identical(self, old self) }
+  claim @interlock.flights == old @interlock.flights
+    and @interlock.machine == old @interlock.machine
+  claim @interlock.paper_rests_at == old @interlock.paper_rests_at
 
   if @is_busy { fail :busy }
   text = line.trim_end()
@@ -108,6 +111,10 @@ pub fn Driver.load(edit self, line: Str) fails LoadError {
 pub fn Driver.on_mark(edit self, mark: Mark) -> Report? uses Mechanism {
   claim never uses Mechanism except [Interlock.fire, Interlock.finish_line]
   claim @interlock.line == old @interlock.line and @interlock.machine == old @interlock.machine
+
+  // The interlock's claims speak of its records, so those must never be started afresh.
+  claim @interlock.keeps_records_of(old @interlock)
+  claim if result is none { @interlock.paper_rests_at == old @interlock.paper_rests_at }
 
   // A mark that's late or early starts the count of unbroken marks again. Nothing fires until that
   // count is as long as a label, or is ever set to fire after the next mark would be overdue.
@@ -138,6 +145,7 @@ pub fn Driver.on_mark(edit self, mark: Mark) -> Report? uses Mechanism {
   }
 
   claim Mechanism.advance_paper.calls.size == Int(result is not none)
+  claim (result is not none) == (old @is_busy and not @is_busy)
 
   position = @tracker.observe(mark) else return @pause(:searching)
   id = position.band_id
@@ -186,6 +194,8 @@ fn Driver.plan(edit self, installed: Size, position: Position) {
 fn Driver.fire_due_hammers(edit self, position: Position) {
   claim before Mechanism.fire(_, at) { at <= position.at + old @tracker.longest_gap }
   claim @interlock.line == old @interlock.line and @interlock.machine == old @interlock.machine
+  claim @interlock.keeps_records_of(old @interlock)
+  claim @interlock.paper_rests_at == old @interlock.paper_rests_at
 
   @steps_moved += @interlock.machine.slug_pitch
   deadline = position.at + @tracker.longest_gap

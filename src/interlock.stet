@@ -6,7 +6,7 @@ import ../machine { Column, Machine, Mechanism, Timestamp }
 // A character that wasn't printed, because the band doesn't have it.
 pub data Missing { column: Column, letter: Char }
 
-data Flight { fired_at: Timestamp, strikes_at: Timestamp }
+pub data Flight { fired_at: Timestamp, strikes_at: Timestamp }
 
 const long_ago: Timestamp = -(1 << 60) * 1us
 
@@ -21,7 +21,7 @@ pub type Interlock {
   // latest hammer on each share strikes.
   busy_until: List<Timestamp>,
   // Every hammer that has ever been fired.
-  flights: ProofOnly<List<Flight>> = proof_only([]),
+  pub readonly flights: ProofOnly<List<Flight>> = proof_only([]),
   // The current line as it was loaded, and the columns of it that have been fired.
   pub readonly line: ProofOnly<List<Char>> = proof_only([]),
   pub readonly fired: ProofOnly<List<Column>> = proof_only([]),
@@ -51,13 +51,22 @@ spec fn in_flight(flights: [Flight], time: Timestamp) -> Int {
 
 pub spec fn Interlock.times_fired(self, column: Int) -> Int { @fired.count(each => each == column) }
 
+// Says that the records have only been added to since `earlier`.
+pub spec fn Interlock.keeps_records_of(self, earlier: Interlock) -> Bool {
+  extends(@flights, earlier.flights) and extends(@fired, earlier.fired)
+}
+
+spec fn extends<T: Exact>(items: [T], start: [T]) -> Bool {
+  start.size <= items.size and every i in 0..start.size { identical(items[i], start[i]) }
+}
+
 pub fn Interlock.new(machine: Machine) -> Interlock {
   Interlock { machine, busy_until: List.filled(machine.power_limit, long_ago) }
 }
 
 pub fn Interlock.start_line(edit self, line: Str) {
   claim @line == line.char_list() and @fired.size == 0
-  claim @flights == old @flights
+  claim @flights == old @flights and @paper_rests_at == old @paper_rests_at
 
   @unstruck.clear()
   for letter in line.chars { @unstruck.push(letter) }
