@@ -63,12 +63,12 @@ letters. A revolution takes 204 ms, and a paper feed 14 ms. Over 500,000 lines, 
 
 | Power limit | Lines a minute | Revolutions a line | At worst |
 |-:|-:|-:|-:|
-| 2 | 388 | 0.69 | 1.42 |
-| 4 | 676 | 0.37 | 0.74 |
-| 8 | 996 | 0.23 | 0.38 |
+| 2 | 388 | 0.69 | 1.49 |
+| 4 | 675 | 0.37 | 0.74 |
+| 8 | 996 | 0.23 | 0.39 |
 | 16 | 1,447 | 0.13 | 0.26 |
 
-The driver itself takes about 16 µs of processor time for a line. Its planner is greedy, so when
+The driver itself takes about 17 µs of processor time for a line. Its planner is greedy, so when
 power is short a plan may not be the shortest possible.
 
 ## What's proved
