@@ -8,6 +8,9 @@ SPEC.md describes no particular printer, so these are decided here.
   that land together.
 - **When is a mark missed?** Once more time has passed since the last one than the machine allows
   between marks. A hammer that's already in flight then can't be called back, and it still lands.
+- **When might the band have been changed?** Nothing senses the gate, so whenever the marks show
+  more than a single missed or false one. A band is known only by its label and its length, so one
+  that has both of another's, with different letters, can't be told from it.
 - **What do the timing marks look like?** There's one for each letter on the band, narrow or wide,
   and a run of them spells the band's number once in each revolution.
 
@@ -24,8 +27,9 @@ SPEC.md describes no particular printer, so these are decided here.
 
 ## Other rules
 - A band is first identified by two labels a revolution apart, so that its length is checked too.
-  After a missed mark, one whole label is enough. A label that's misread starts the identification
-  again.
+  After a single missed or false mark, one whole label is enough. The identification starts again
+  after a silence of more than twice the longest gap, after a second bad mark before that label,
+  and when a label is misread.
 - A line that's interrupted resumes with the columns that are left. If the band was changed, those
   are printed or reported by the new one.
 - Nothing is printed, not even a blank line, while the band is unknown or has the wrong length.

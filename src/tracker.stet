@@ -40,8 +40,8 @@ pub type Tracker {
   widths: u32 = 0,
   recent_marks: [Timestamp; speed_gaps] = [0s; speed_gaps],
   since_label: Count? = none,
-  // The count from one label to the next. It outlasts a missed mark, so that one label is then
-  // enough to find the position again.
+  // The count from one label to the next. It outlasts a single missed mark, so that one label is
+  // then enough to find the position again.
   revolution: Count? = none,
 }
   // Marks are only counted from a label that was read whole, with none missed in it or since.
@@ -61,6 +61,8 @@ pub fn Tracker.observe(edit self, mark: Mark) -> Position? {
   }
 
   if not @is_on_time(mark.at) {
+    // A longer silence, or a burst of noise, could hide a change to a band with the same id.
+    if @has_stopped(mark.at) or @since_label is none { @revolution = none }
     @unbroken_marks = 0
     @since_label = none
   }
@@ -102,4 +104,9 @@ pub fn Tracker.observe(edit self, mark: Mark) -> Position? {
 // A late mark means that one was missed, and an early one that the sensor saw one that isn't there.
 pub fn Tracker.is_on_time(self, at: Timestamp) -> Bool {
   @last_mark_at is some(last) and @shortest_gap <= at - last <= @longest_gap
+}
+
+// Says whether the sensor was silent for longer than one missed mark can explain.
+fn Tracker.has_stopped(self, at: Timestamp) -> Bool {
+  @last_mark_at is some(last) and at - last > @longest_gap * 2
 }

@@ -54,14 +54,23 @@ test "a band that takes another's place is measured afresh" {
   var tracker = Tracker(machine_with(1, 1)), first = spinning(7, 0), second = spinning(id, 1, 60)
   _ = tracker.find(edit first)
 
-  // With the same id, it passes for the old band until its label fails to come round.
-  if id == 7 {
-    _ = tracker.find(edit second)
-    while tracker.observe(second.next_mark()) is not none {}
-  }
+  // The marks stop while the band is changed.
+  while second.marks_passed < first.marks_passed + 100 { _ = second.next_mark() }
 
   (position, _) = tracker.find(edit second)
   expect position.band_id == id and position.slug_count == 60
+}
+
+test "the band is measured again after two missed marks, in a row or not" {
+  marks_between = each(0, 1, 10)
+  var band = spinning(7, 0), tracker = Tracker(machine_with(1, 1))
+  _ = tracker.find(edit band)
+  _ = band.next_mark()
+  for _ in 0..marks_between { _ = tracker.observe(band.next_mark()) }
+  _ = band.next_mark()
+
+  (position, marks) = tracker.find(edit band)
+  expect position.slug == 0 and marks == 2 * slug_count - marks_between - 2
 }
 
 test "the speed is measured from the marks" {

@@ -97,6 +97,25 @@ test "a line is finished with the band that replaces its first one" (seed: Int) 
   expect rig.driver.status(rig.printer.now) == :ready(2)
 }
 
+test "a band with the right id and the wrong length never prints, even after the right one" {
+  slug_count = each(21, 192, 374, 383, 385, 394, 768)
+  right = Band(48, "ABCDEFGHIJKLMNOPQRSTUVWX".repeat(16))
+  var rig = Rig(machine_with(24, 8), Motion { seed: each(0..4) }, right)
+  _ = rig.print("BADGE")
+
+  rig.printer.change_band(Band(48, "Z".repeat(slug_count)))
+  rig.driver.load("CABLE")
+  for _ in 0..3 * slug_count {
+    rig.run(1)
+    expect rig.driver.status(rig.printer.now) is :searching | :wrong_length(48)
+  }
+
+  expect rig.driver.status(rig.printer.now) == :wrong_length(48)
+  rig.printer.change_band(right)
+  _ = rig.finish()
+  expect rig.printer.paper == ["BADGE", "CABLE"]
+}
+
 test "a host that's too slow is told so, and a longer longest_gap gives it time" {
   var rig = Rig(machine_with(24, 2), Motion { flutter: 0.0 })
   rig.printer.latency = 300us
