@@ -21,3 +21,7 @@ pub fn read_id(widths: u32) -> u8? {
   bits = (bits | (bits >> 2)) & 0x0f0f
   u8((bits | (bits >> 4)) & 0xff)
 }
+
+// Says whether the last `size` marks could be a label with a few marks misread. A whole one has 11
+// wide marks, and the rest of the band has none.
+pub fn is_likely(widths: u32) -> Bool { (widths & ((1 << size) - 1)).count_ones() > 11 / 2 }

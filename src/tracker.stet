@@ -37,7 +37,7 @@ pub type Tracker {
   pub readonly last_mark_at: Timestamp? = none,
   // How many marks have come since the last one that was missed or false.
   pub readonly unbroken_marks: Size = 0,
-  widths: u32 = 0,
+  widths: u64 = 0,
   recent_marks: [Timestamp; speed_gaps] = [0s; speed_gaps],
   since_label: Count? = none,
   // The count from one label to the next. It outlasts a single missed mark, so that one label is
@@ -70,10 +70,18 @@ pub fn Tracker.observe(edit self, mark: Mark) -> Position? {
   oldest = replace(edit @recent_marks[@unbroken_marks % speed_gaps], mark.at)
   @last_mark_at = mark.at
   @unbroken_marks += 1
-  @widths = (@widths <<% 1) | u32(mark.is_wide)
+  @widths = (@widths <<% 1) | u64(mark.is_wide)
   if edit @since_label is some(count) { count.marks += 1 }
 
-  if @unbroken_marks >= label.size and label.read_id(@widths) is some(band_id) {
+  // Counting on past a label that wasn't read would take two revolutions for one. This looks back
+  // by a label's length, so as not to see the start of one that's still arriving.
+  if @since_label is some(count)
+      and count.marks >= 2 * label.size
+      and label.is_likely(u32.wrap(@widths >> label.size)) {
+    @forget_band()
+  }
+
+  if @unbroken_marks >= label.size and label.read_id(u32.wrap(@widths)) is some(band_id) {
     if @since_label?.band_id == band_id {
       @revolution = @since_label
     } else if @revolution?.band_id != band_id {
@@ -87,8 +95,7 @@ pub fn Tracker.observe(edit self, mark: Mark) -> Position? {
   revolution = try @revolution
   if count.marks >= revolution.marks {
     // The label didn't come round when it should have, so neither count can be trusted.
-    @since_label = none
-    @revolution = none
+    @forget_band()
     return none
   }
 
@@ -99,6 +106,11 @@ pub fn Tracker.observe(edit self, mark: Mark) -> Position? {
     at: mark.at,
     recent_time: mark.at - oldest,
   }
+}
+
+fn Tracker.forget_band(edit self) {
+  @since_label = none
+  @revolution = none
 }
 
 // A late mark means that one was missed, and an early one that the sensor saw one that isn't there.

@@ -116,6 +116,49 @@ test "a band with the right id and the wrong length never prints, even after the
   expect rig.printer.paper == ["BADGE", "CABLE"]
 }
 
+test "a misread label doesn't make a band pass for one that's twice as long" {
+  slug_count = each(21, 22, 48)
+  machine = machine_with(24, 2)
+  cold = Rig {
+    driver: Driver(machine, [Band(1, "A".repeat(2 * slug_count))]),
+    printer: Printer(machine, Band(1, "Z".repeat(slug_count))),
+  }
+
+  for marks_before in 0..4 * slug_count {
+    var rig = copy cold
+    rig.driver.load("A")
+    rig.run(marks_before)
+    rig.printer.inject(:misread)
+    rig.run(5 * slug_count)
+    expect rig.printer.peak_load == 0 and rig.driver.status(rig.printer.now) == :wrong_length(1)
+  }
+}
+
+test "a few misread marks outside the label don't stop the printing" {
+  var rig = Rig(machine_with(24, 2))
+  while rig.driver.status(rig.printer.now) != :ready(1) { rig.run(1) }
+  for _ in 0..5 { rig.printer.inject(:misread) }
+  for _ in 0..150 {
+    rig.run(1)
+    expect rig.driver.status(rig.printer.now) == :ready(1)
+  }
+}
+
+test "a misread label never gets the right band called the wrong length" {
+  cold = Rig(machine_with(24, 2))
+  for marks_before in 0..150 {
+    var rig = copy cold
+    rig.run(marks_before)
+    rig.printer.inject(:misread)
+    for _ in 0..150 {
+      rig.run(1)
+      expect rig.driver.status(rig.printer.now) is :searching | :ready(1)
+    }
+
+    expect rig.driver.status(rig.printer.now) == :ready(1)
+  }
+}
+
 test "a host that's too slow is told so, and a longer longest_gap gives it time" {
   var rig = Rig(machine_with(24, 2), Motion { flutter: 0.0 })
   rig.printer.latency = 300us
