@@ -9,6 +9,7 @@ import ./src/label
 import ./src/spinning_band { SpinningBand }
 
 pub type Motion = spinning_band.Motion
+pub type SpeedChange = spinning_band.SpeedChange
 pub type Flutter = spinning_band.Flutter
 
 // What can go wrong at the sensor. It can miss a mark, misread its width, or report the last one a
@@ -30,6 +31,10 @@ pub type Printer {
   pub readonly now: Timestamp = 0s,
   // How long after a mark the driver's orders arrive.
   pub latency: Duration = 0s,
+  // A jolt can spoil the aim of a hammer that's already ordered. With this set, a clipped letter is
+  // counted, and isn't a panic.
+  pub allows_clipping: Bool = false,
+  pub readonly clipped_letters: Size = 0,
   // The lines that have been fed out, without their trailing spaces.
   pub readonly paper: List<Text> = [],
   // The most hammers that have been in flight at once.
@@ -110,7 +115,11 @@ pub Printer is Mechanism {
 
     slugs_from_sensor = F64(column * @machine.column_pitch) / F64(@machine.slug_pitch)
     (letter, off_center) = @band.letter_at(slugs_from_sensor, strikes_at)
-    if off_center > clipping_distance { panic("the letter in column {column} was clipped") }
+    if off_center > clipping_distance {
+      if not @allows_clipping { panic("the letter in column {column} was clipped") }
+      @clipped_letters += 1
+    }
+
     @worst_aim = max(@worst_aim, off_center)
     @line[column] = letter
     true

@@ -39,6 +39,14 @@ test "an order that arrives after its time is refused" {
   with Mechanism = edit printer { expect not Mechanism.fire(0, at) }
 }
 
+test "a clipped letter is counted, if that's allowed" {
+  var printer = printer_at_label()
+  printer.allows_clipping = true
+  printer.strike(0, 8)
+  printer.strike(1, 10)
+  expect printer.clipped_letters == 1
+}
+
 table Offense        | complaint: Str {
   off_center         | "clipped"
   struck_twice       | "struck twice"

@@ -8,16 +8,22 @@ import ../machine { Mark, Span, Timestamp }
 
 pub type Flutter = F64 where 0.0 <= it <= 0.25
 
+// From this mark of the run on, the mean time between two marks is `gap`.
+pub data SpeedChange { mark: Size, gap: Span }
+
 pub data Motion {
-  // The mean time between two marks.
+  // The mean time between two marks, until the first of `changes`.
   gap: Span = 532us,
+  // In the order of their marks. They're fixed at the start, since the simulator works out where a
+  // hammer will land as soon as it's ordered.
+  changes: List<SpeedChange> = [],
   // How far the speed swings to either side of its mean, as a fraction of it.
   flutter: Flutter = 0.01,
   // The most that the sensor is early or late.
   jitter: Duration = 1us,
   // Decides the jitter, and where the band starts.
   seed: Int = 0,
-} where jitter >= 0s
+} where jitter >= 0s and every i in 1..changes.size { changes[i - 1].mark <= changes[i].mark }
 
 // The speed swings up and down once in this many slugs.
 const flutter_length = 1000.0
@@ -63,7 +69,7 @@ pub fn timing_track(band: Band) -> List<Bool> {
 // Moves the band on by one slug.
 pub fn SpinningBand.next_mark(edit self) -> Mark {
   @marks_passed += 1
-  micros = @micros_to_move(F64(@marks_passed)).round().to_int() else panic("the time overflowed")
+  micros = @micros_to_move(@marks_passed).round().to_int() else panic("the time overflowed")
   jitter = @rng.between(-@motion.jitter.micros(), @motion.jitter.micros())
   Mark { at: (micros + jitter) * 1us, is_wide: @is_wide[@slug_at_sensor()] }
 }
@@ -79,19 +85,25 @@ pub fn SpinningBand.letter_at(self, slugs_from_sensor: F64, at: Timestamp) -> (C
   (@letters[(@first_slug + nearest).floor_mod(@letters.size)], (place - place.round()).abs())
 }
 
-fn SpinningBand.micros_to_move(self, slugs: F64) -> F64 {
-  sway = @motion.flutter * flutter_length / tau * (tau * slugs / flutter_length).sin()
-  F64(@motion.gap.micros()) * (slugs + sway)
-}
-
-// Inverts micros_to_move by Newton's method.
-fn SpinningBand.slugs_moved(self, micros: F64) -> F64 {
-  gap = F64(@motion.gap.micros())
-  var slugs = micros / gap
-  for _ in 0..3 {
-    slope = gap * (1.0 + @motion.flutter * (tau * slugs / flutter_length).cos())
-    slugs -= (@micros_to_move(slugs) - micros) / slope
+fn SpinningBand.micros_to_move(self, slugs: Int) -> F64 {
+  var time = @motion.gap * slugs, gap: Duration = @motion.gap
+  for change in @motion.changes {
+    if change.mark >= slugs { break }
+    time += (change.gap - gap) * (slugs - change.mark)
+    gap = change.gap
   }
 
-  slugs
+  sway = @motion.flutter * flutter_length / tau * (tau * F64(slugs) / flutter_length).sin()
+  F64(time.micros()) + F64(@motion.gap.micros()) * sway
+}
+
+// Inverts micros_to_move, for a time from the latest mark on. The speed is even between two marks.
+fn SpinningBand.slugs_moved(self, micros: F64) -> F64 {
+  var slugs = @marks_passed, from = @micros_to_move(slugs), to = @micros_to_move(slugs + 1)
+  while to < micros {
+    slugs += 1
+    from = replace(edit to, @micros_to_move(slugs + 1))
+  }
+
+  F64(slugs) + (micros - from) / (to - from)
 }

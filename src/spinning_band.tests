@@ -15,3 +15,12 @@ test "each mark is sensed as its slug passes, however the speed swings" (seed: I
     expect off_center < 0.002
   }
 }
+
+test "the band changes speed at a mark, and a letter's place allows for that beforehand" {
+  changes = [SpeedChange { mark: 2, gap: 800us }, SpeedChange { mark: 3, gap: 400us }]
+  motion = Motion { gap: 500us, changes, flutter: 0.0, jitter: 0us }
+  var band = SpinningBand(Band(1, letters), motion)
+  expect band.letter_at(0.0, 1200us) == (Char(letters[(band.slug_at_sensor() + 2) % 26]), 0.25)
+  expect band.letter_at(0.0, 2100us) == (Char(letters[(band.slug_at_sensor() + 4) % 26]), 0.25)
+  expect List.filled_by(5, _ => band.next_mark().at) == [500us, 1000us, 1800us, 2200us, 2600us]
+}
