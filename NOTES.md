@@ -11,6 +11,9 @@ SPEC.md describes no particular printer, so these are decided here.
 - **When might the band have been changed?** Nothing senses the gate, so whenever the marks show
   more than a single missed or false one. A band is known only by its label and its length, so one
   that has both of another's, with different letters, can't be told from it.
+- **How smooth must the band's speed be?** Smooth enough that the aim would be good to a twentieth
+  of a slug if the band went on at the speed of its latest gap. Otherwise nothing fires, until 16
+  gaps in a row have been that even.
 - **What do the timing marks look like?** There's one for each letter on the band, narrow or wide,
   and a run of them spells the band's number once in each revolution.
 
@@ -32,7 +35,8 @@ SPEC.md describes no particular printer, so these are decided here.
   and when a label or a burst of other marks is misread.
 - A line that's interrupted resumes with the columns that are left. If the band was changed, those
   are printed or reported by the new one.
-- Nothing is printed, not even a blank line, while the band is unknown or has the wrong length.
+- Nothing is printed, not even a blank line, while the band is unknown, has the wrong length or is
+  unsteady.
 - Each Unicode character takes one column. A tab or another control character isn't obeyed: it's
   reported as missing, like any character that the band lacks, and its column stays blank.
 - Whitespace at the end of a line is ignored, and doesn't count toward its length.

@@ -23,6 +23,8 @@ pub type Status =
   // The band's position isn't known, as at the start or after a missed mark.
   | searching
   | ready(u8)
+  // Its speed is changing too quickly to aim by, or its marks are too noisy.
+  | unsteady(u8)
   // The driver wasn't given a band with this id.
   | unknown_band(u8)
   // It was given one, but with another number of slugs than the installed band has.
@@ -151,6 +153,7 @@ pub fn Driver.on_mark(edit self, mark: Mark) -> Report? uses Mechanism {
   id = position.band_id
   installed = @bands.find_where(band => band.id == id) else return @pause(:unknown_band(id))
   if @bands[installed].slug_count != position.slug_count { return @pause(:wrong_length(id)) }
+  if not position.is_steady { return @pause(:unsteady(id)) }
 
   @status_at_last_mark = :ready(id)
   if not @is_busy { return none }

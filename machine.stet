@@ -33,6 +33,9 @@ pub data Machine {
   // twice another, a missed mark would look like a slow band.
   shortest_gap: Span,
   longest_gap: Span,
+  // The most that a mark's time is early or late, counting the timer's rounding. The driver takes
+  // any more than this for a change in the band's speed.
+  sensor_jitter: Span = 1us,
 } where shortest_gap <= longest_gap and longest_gap < shortest_gap * 2
 
 pub fn Machine.columns(self) -> Size { @flight_times.size }

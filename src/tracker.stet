@@ -7,6 +7,10 @@ import ../machine { Machine, Mark, Span, Timestamp }
 // longer, so they have all been seen by the time that the position is known.
 const speed_gaps = 16
 
+// The band is steady while the aim is good to a twentieth of a slug. A letter is clipped at an
+// eighth, which leaves room for a speed that goes on changing during a flight.
+const steady_parts_of_slug = 20
+
 // Where the band was at a mark.
 pub data Position {
   band_id: u8,
@@ -16,6 +20,8 @@ pub data Position {
   at: Timestamp,
   // How long the band took to move its last `speed_gaps` slugs.
   recent_time: Duration,
+  // Whether its speed was even enough, over all of those, to aim by.
+  is_steady: Bool,
 }
 
 // How long after the mark the band will have moved this many steps.
@@ -34,11 +40,16 @@ data Count { band_id: u8, marks: Size }
 pub type Tracker {
   pub readonly shortest_gap: Span,
   pub readonly longest_gap: Span,
+  sensor_jitter: Span,
+  // The longest from a mark until a hammer that was ordered at it strikes.
+  lead_time: Duration,
   pub readonly last_mark_at: Timestamp? = none,
   // How many marks have come since the last one that was missed or false.
   pub readonly unbroken_marks: Size = 0,
   widths: u64 = 0,
   recent_marks: [Timestamp; speed_gaps] = [0s; speed_gaps],
+  // How many more marks it takes for the latest uneven gap to leave `recent_marks`.
+  marks_to_settle: Size = 0,
   since_label: Count? = none,
   // The count from one label to the next. It outlasts a single missed mark, so that one label is
   // then enough to find the position again.
@@ -48,7 +59,12 @@ pub type Tracker {
   claim if @since_label is some(count) { @unbroken_marks >= label.size + count.marks }
 
 pub fn Tracker.new(machine: Machine) -> Tracker {
-  Tracker { shortest_gap: machine.shortest_gap, longest_gap: machine.longest_gap }
+  Tracker {
+    shortest_gap: machine.shortest_gap,
+    longest_gap: machine.longest_gap,
+    sensor_jitter: machine.sensor_jitter,
+    lead_time: machine.longest_gap + (machine.flight_times.max() else 0s),
+  }
 }
 
 // Takes the next mark, and returns the band's position if that's known.
@@ -67,7 +83,14 @@ pub fn Tracker.observe(edit self, mark: Mark) -> Position? {
     @since_label = none
   }
 
-  oldest = replace(edit @recent_marks[@unbroken_marks % speed_gaps], mark.at)
+  recent_time = mark.at - replace(edit @recent_marks[@unbroken_marks % speed_gaps], mark.at)
+  if @marks_to_settle > 0 { @marks_to_settle -= 1 }
+  if @unbroken_marks >= speed_gaps
+      and @last_mark_at is some(last)
+      and not @is_even(mark.at - last, recent_time) {
+    @marks_to_settle = speed_gaps
+  }
+
   @last_mark_at = mark.at
   @unbroken_marks += 1
   @widths = (@widths <<% 1) | u64(mark.is_wide)
@@ -104,8 +127,25 @@ pub fn Tracker.observe(edit self, mark: Mark) -> Position? {
     slug_count: revolution.marks,
     slug: count.marks,
     at: mark.at,
-    recent_time: mark.at - oldest,
+    recent_time,
+    is_steady: @marks_to_settle == 0,
   }
+}
+
+// The driver aims by the mean of the recent gaps. This says whether that aim would be good enough,
+// even for the slowest hammer, if the band went on at the speed of its latest gap.
+fn Tracker.is_even(self, gap: Duration, recent_time: Duration) -> Bool {
+  jitter = @sensor_jitter.micros()
+  recent = recent_time.micros()
+
+  // How far off the recent time could be for that speed. Jitter at a gap's two ends can explain
+  // some of the difference, but it also blurs the recent time itself.
+  difference = (gap * speed_gaps - recent_time).abs().micros()
+  drift = max(difference - 2 * jitter * speed_gaps, 0) + 2 * jitter
+
+  // The aim is off by jitter + drift * lead_time / recent, and a slug takes recent / speed_gaps.
+  (jitter * recent + drift * @lead_time.micros()) * speed_gaps * steady_parts_of_slug
+    <= recent * recent
 }
 
 fn Tracker.forget_band(edit self) {

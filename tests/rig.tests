@@ -2,7 +2,7 @@
 
 import ../band { Band }
 import ../bandprinter { Driver, Report }
-import ../machine { Machine, Mechanism }
+import ../machine { Machine, Mechanism, Span }
 import ../simulator { Motion, Printer }
 
 // A short band keeps the tests quick. It has no Z.
@@ -10,8 +10,13 @@ pub const letters = "ETAOINSHRDLU£0123456789ETAOIN.,BCFGJKMPQVWXY-"
 
 pub data Rig { driver: Driver, printer: Printer }
 
-pub fn Rig.new(machine: Machine, motion: Motion = Motion {}, band: Band = Band(1, letters)) -> Rig {
-  Rig { driver: Driver(machine, [band]), printer: Printer(machine, band, motion) }
+pub fn Rig.new(
+  machine: Machine,
+  motion: Motion = Motion {},
+  band: Band = Band(1, letters),
+  feed_time: Span = 14ms,
+) -> Rig {
+  Rig { driver: Driver(machine, [band]), printer: Printer(machine, band, motion, feed_time) }
 }
 
 // Passes one mark from the printer to the driver.

@@ -1,0 +1,125 @@
+// The band changes speed within the machine's limits. Unless a test allows it, the simulator panics
+// at a letter that's more than an eighth of a slug off center.
+
+import ../machine { Machine, Span }
+import ../simulator { Motion, SpeedChange }
+import ../src/samples { machine_with }
+import ./rig { Rig }
+
+const line = "POLICY 4471-B £980.25 OK"
+
+// The band has been identified by this mark, wherever it started.
+const first_change = 120
+
+type Drift = Int where -1000 <= it <= 1000
+type Drifts = List<Drift> where it.size <= 8
+
+fn slow_host_machine() -> Machine { Machine { ..machine_with(24, 8), longest_gap: 850us } }
+
+// A band whose gaps are these, from a mark on. It then stays at the last.
+fn motion_with(start: Span, mark: Size, gaps: [Duration], jitter: Duration = 1us) -> Motion {
+  changes = List.filled_by(gaps.size, i => SpeedChange { mark: mark + i, gap: Span(gaps[i]) })
+  Motion { gap: start, changes, flutter: 0.0, jitter }
+}
+
+// The gaps of a band that slows by 1% a mark, from 532 to 840 microseconds.
+fn coasting() -> List<Duration> {
+  List.filled_by(46, i => Duration.from_float_seconds(0.000532 * 1.01.powi(i + 1)) else 0s)
+}
+
+// The feed is short, so that hammers are in flight for most of the time.
+fn busy_rig(machine: Machine, motion: Motion) -> Rig { Rig(machine, motion, feed_time: 1ms) }
+
+fn Rig.step_printing(edit self) {
+  if not @driver.is_busy { @driver.load(line) }
+  _ = @step()
+}
+
+table Jolt | start: Span | seen_after: Int {
+  slower   | 508us       | 1
+  faster   | 557us       | 1
+  lurch    | 532us       | 1
+  coast    | 532us       | 3
+}
+
+fn Jolt.rig(self, mark: Size) -> Rig {
+  (machine, gaps) = match self {
+    :slower => (machine_with(24, 8), List.filled(1, 557us))
+    :faster => (machine_with(24, 8), List.filled(1, 508us))
+    :lurch => (slow_host_machine(), List.filled(1, 800us))
+    :coast => (slow_host_machine(), coasting())
+  }
+
+  busy_rig(machine, motion_with(@start, mark, gaps))
+}
+
+test "firing stops as soon as the marks show a jolt, and resumes with a true aim" {
+  jolt = each(Jolt.all)
+  for mark in first_change..first_change + 50 {
+    var rig = jolt.rig(mark)
+    rig.printer.allows_clipping = true
+    for _ in 1..mark + jolt.seen_after { rig.step_printing() }
+
+    rig.printer.allows_clipping = false
+    rig.step_printing()
+    expect rig.driver.status(rig.printer.now) == :unsteady(1)
+    lines = rig.printer.paper.size
+    while rig.printer.paper.size < lines + 2 { rig.step_printing() }
+    expect rig.printer.paper.last() == line
+  }
+}
+
+test "a band that drifts by up to half a microsecond a mark prints without a pause" (
+  drifts: Drifts,
+) {
+  var gaps = List<Duration>(), nanos = 700_000
+  for drift in drifts {
+    for _ in 0..30 {
+      nanos += drift / 2
+      gaps.push(nanos / 1000 * 1us)
+    }
+  }
+
+  var rig = busy_rig(slow_host_machine(), motion_with(700us, first_change, gaps))
+  for _ in 0..first_change { rig.step_printing() }
+  for _ in 0..gaps.size + 100 {
+    rig.step_printing()
+    expect rig.driver.status(rig.printer.now) == :ready(1)
+  }
+
+  expect rig.printer.paper.size > 0 and rig.printer.paper.all(printed => printed == line)
+}
+
+test "the sample machine allows a gap to be 9 microseconds off the recent mean" {
+  (step, is_steady) = each((-10us, false), (-9us, true), (9us, true), (10us, false))
+  var rig = busy_rig(machine_with(24, 8), motion_with(532us, first_change, [532us + step], 0us))
+  for _ in 0..=first_change { rig.step_printing() }
+  expect rig.driver.status(rig.printer.now) == if is_steady { :ready(1) } else { :unsteady(1) }
+}
+
+test "nothing fires on a band that never settles" {
+  period = each(1, 2, 5, 15)
+  gaps = List.filled_by(400, i => if i / period % 2 == 0 { 508us } else { 557us })
+  var rig = busy_rig(machine_with(24, 8), motion_with(532us, 0, gaps))
+  for _ in 0..gaps.size { rig.step_printing() }
+  expect rig.printer.peak_load == 0 and rig.driver.status(rig.printer.now) == :unsteady(1)
+}
+
+test "a noisy sensor prints without a pause once the machine declares its jitter" (seed: Int) {
+  machine = Machine { ..machine_with(24, 8), sensor_jitter: 12us }
+  var rig = busy_rig(machine, Motion { flutter: 0.0, jitter: 12us, seed })
+  for _ in 0..first_change { rig.step_printing() }
+  for _ in 0..300 {
+    rig.step_printing()
+    expect rig.driver.status(rig.printer.now) == :ready(1)
+  }
+
+  expect rig.printer.paper.size > 0 and rig.printer.paper.all(printed => printed == line)
+}
+
+test "nothing fires if a flight is too long for the sensor to aim" {
+  machine = Machine { ..machine_with(24, 8), flight_times: List.filled(24, Span(1s)) }
+  var rig = busy_rig(machine, Motion { flutter: 0.0 })
+  for _ in 0..3000 { rig.step_printing() }
+  expect rig.printer.peak_load == 0 and rig.driver.status(rig.printer.now) == :unsteady(1)
+}
