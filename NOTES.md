@@ -14,12 +14,15 @@ SPEC.md describes no particular printer, so these are decided here.
 - **How smooth must the band's speed be?** Smooth enough that the aim would be good to a twentieth
   of a slug if the band went on at the speed of its latest gap. Otherwise nothing fires, until 16
   gaps in a row have been that even.
+- **What of a hammer that's already ordered when the band jolts?** It can't be called back, so no
+  driver can keep rule 1 for it. It's counted in `doubtful_strikes` if it may have landed more than
+  a tenth of a slug off center, or if a mark is missed before it's checked. It isn't struck again.
 - **What do the timing marks look like?** There's one for each letter on the band, narrow or wide,
   and a run of them spells the band's number once in each revolution.
 
 ## Rules that must always hold
 1. Every character that the band has is struck exactly once, in its own column, and nothing else
-   is struck.
+   is struck. A strike that a jolt spoils after it was ordered is counted as doubtful.
 2. Every character that the band lacks is reported.
 3. No more hammers are in flight at once than the power limit allows.
 4. After a missed timing mark, nothing fires until the band's position is known again.

@@ -10,6 +10,7 @@ import ./band { Band }
 import ./machine { Machine, Mark, Mechanism, Timestamp }
 import ./src/interlock { Interlock }
 import ./src/label
+import ./src/landings { Landings }
 import ./src/planner { Planner }
 import ./src/tracker { Position, Tracker }
 
@@ -52,6 +53,7 @@ pub type Driver {
   tracker: Tracker,
   planner: Planner,
   interlock: Interlock,
+  landings: Landings,
   status_at_last_mark: Status = :searching,
   // Whether a line has been loaded, and not yet reported.
   pub readonly is_busy: Bool = false,
@@ -74,13 +76,20 @@ pub fn Driver.new(machine: Machine, bands: [Band]) -> Driver fails DuplicateBand
     tracker: Tracker(machine),
     planner: Planner(machine),
     interlock: Interlock(machine),
+    landings: Landings(machine),
   }
 }
 
 // This takes the time, because a band that has stopped sends no mark to say so.
 pub fn Driver.status(self, now: Timestamp) -> Status {
-  last = @tracker.last_mark_at else return :searching
-  if now - last > @tracker.longest_gap { :searching } else { @status_at_last_mark }
+  if @tracker.is_overdue(now) { :searching } else { @status_at_last_mark }
+}
+
+// How many hammers may have clipped their letter or struck another, because the band jolted or a
+// mark was missed after they were ordered. Each is counted by the first mark after it lands, which
+// can be after its line's report. If this rises, check the current line and the one before it.
+pub fn Driver.doubtful_strikes(self, now: Timestamp) -> Int {
+  @landings.doubtful + if @tracker.is_overdue(now) { @landings.unchecked() } else { 0 }
 }
 
 // How many orders reached the mechanism too late to fire. Each is tried again, so a few only cost
@@ -149,6 +158,12 @@ pub fn Driver.on_mark(edit self, mark: Mark) -> Report? uses Mechanism {
   claim Mechanism.advance_paper.calls.size == Int(result is not none)
   claim (result is not none) == (old @is_busy and not @is_busy)
 
+  if @tracker.last_mark_at is some(previous) and @tracker.is_on_time(mark.at) {
+    @landings.check(previous, mark.at)
+  } else {
+    @landings.give_up()
+  }
+
   position = @tracker.observe(mark) else return @pause(:searching)
   id = position.band_id
   installed = @bands.find_where(band => band.id == id) else return @pause(:unknown_band(id))
@@ -209,11 +224,12 @@ fn Driver.fire_due_hammers(edit self, position: Position) {
     strike = @planner.strikes[index]
     if strike.first_step > horizon { break }
 
-    until_strike = position.time_to_move(strike.step - @steps_moved, @interlock.machine)
-    at = position.at + until_strike - @interlock.machine.flight_times[strike.column]
+    steps = strike.step - @steps_moved
+    strikes_at = position.at + position.time_to_move(steps, @interlock.machine)
+    at = strikes_at - @interlock.machine.flight_times[strike.column]
     if at > deadline { continue }
 
-    _ = @interlock.fire(strike.column, at)
+    if @interlock.fire(strike.column, at) { @landings.add(strikes_at, steps) }
     @planner.remove(index)
   }
 }

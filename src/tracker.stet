@@ -158,6 +158,11 @@ pub fn Tracker.is_on_time(self, at: Timestamp) -> Bool {
   @last_mark_at is some(last) and @shortest_gap <= at - last <= @longest_gap
 }
 
+// Says whether the next mark should have come by now.
+pub fn Tracker.is_overdue(self, now: Timestamp) -> Bool {
+  @last_mark_at is some(last) and now - last > @longest_gap
+}
+
 // Says whether the sensor was silent for longer than one missed mark can explain.
 fn Tracker.has_stopped(self, at: Timestamp) -> Bool {
   @last_mark_at is some(last) and at - last > @longest_gap * 2

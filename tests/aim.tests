@@ -13,6 +13,10 @@ const first_change = 120
 
 type Drift = Int where -1000 <= it <= 1000
 type Drifts = List<Drift> where it.size <= 8
+type Micros = Int where 507 <= it <= 848
+type Marks = Int where 1 <= it <= 40
+type Move = hold(Marks) | jump(Micros) | ramp(Drift, Marks)
+type Moves = List<Move> where it.size <= 10
 
 fn slow_host_machine() -> Machine { Machine { ..machine_with(24, 8), longest_gap: 850us } }
 
@@ -35,6 +39,14 @@ fn Rig.step_printing(edit self) {
   _ = @step()
 }
 
+// Passes on the marks that it takes for every ordered hammer to land, and loads no more lines.
+fn Rig.wind_down(edit self) {
+  if @driver.is_busy { _ = @finish() }
+  @run(5)
+}
+
+fn Rig.doubtful_strikes(self) -> Int { @driver.doubtful_strikes(@printer.now) }
+
 table Jolt | start: Span | seen_after: Int {
   slower   | 508us       | 1
   faster   | 557us       | 1
@@ -55,6 +67,7 @@ fn Jolt.rig(self, mark: Size) -> Rig {
 
 test "firing stops as soon as the marks show a jolt, and resumes with a true aim" {
   jolt = each(Jolt.all)
+  var clipped = 0
   for mark in first_change..first_change + 50 {
     var rig = jolt.rig(mark)
     rig.printer.allows_clipping = true
@@ -66,7 +79,53 @@ test "firing stops as soon as the marks show a jolt, and resumes with a true aim
     lines = rig.printer.paper.size
     while rig.printer.paper.size < lines + 2 { rig.step_printing() }
     expect rig.printer.paper.last() == line
+
+    rig.wind_down()
+    expect rig.printer.clipped_letters <= rig.doubtful_strikes()
+    clipped += rig.printer.clipped_letters
   }
+
+  // No driver could save every letter, so this shows that the count was put to the test.
+  expect clipped > 0
+}
+
+test "however the speed changes, no letter is spoiled without being counted" (moves: Moves) {
+  var gaps = List<Duration>(), nanos = 532_000
+  for move in moves {
+    match move {
+      :hold(marks) => gaps.grow_by(marks, nanos / 1000 * 1us)
+      :jump(micros) => nanos = micros * 1000
+      :ramp(drift, marks) => for _ in 0..marks {
+        nanos = (nanos + drift * 5).clamp(507_000, 848_000)
+        gaps.push(nanos / 1000 * 1us)
+      }
+    }
+  }
+
+  var rig = busy_rig(slow_host_machine(), motion_with(532us, first_change, gaps))
+  var was_unsteady = false
+  rig.printer.allows_clipping = true
+  for _ in 0..first_change + gaps.size {
+    rig.step_printing()
+    was_unsteady = was_unsteady or rig.driver.status(rig.printer.now) == :unsteady(1)
+  }
+
+  rig.wind_down()
+  misprinted = rig.printer.paper.count(printed => printed != line)
+  expect max(misprinted, rig.printer.clipped_letters) <= rig.doubtful_strikes()
+  if not was_unsteady { expect misprinted == 0 and rig.printer.clipped_letters == 0 }
+}
+
+test "a hammer that's in flight when the marks stop is in doubt, even before another comes" {
+  var rig = Rig(machine_with(24, 8))
+  rig.driver.load("A")
+  _ = rig.finish()
+  expect rig.driver.doubtful_strikes(rig.printer.now + 560us) == 0
+  expect rig.driver.doubtful_strikes(rig.printer.now + 561us) == 1
+
+  rig.printer.inject(:missed)
+  rig.run(100)
+  expect rig.doubtful_strikes() == 1
 }
 
 test "a band that drifts by up to half a microsecond a mark prints without a pause" (
@@ -88,6 +147,7 @@ test "a band that drifts by up to half a microsecond a mark prints without a pau
   }
 
   expect rig.printer.paper.size > 0 and rig.printer.paper.all(printed => printed == line)
+  expect rig.doubtful_strikes() == 0
 }
 
 test "the sample machine allows a gap to be 9 microseconds off the recent mean" {
@@ -115,6 +175,7 @@ test "a noisy sensor prints without a pause once the machine declares its jitter
   }
 
   expect rig.printer.paper.size > 0 and rig.printer.paper.all(printed => printed == line)
+  expect rig.doubtful_strikes() == 0
 }
 
 test "nothing fires if a flight is too long for the sensor to aim" {

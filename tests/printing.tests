@@ -47,6 +47,7 @@ test "any page comes out right, on any machine and at any speed" (
 
   expect rig.printer.peak_load <= limit
   expect rig.printer.worst_feed_delay == 0s
+  expect rig.driver.doubtful_strikes(rig.printer.now) == 0
 }
 
 test "a line that lines up with the band all at once is held to the power limit" {
