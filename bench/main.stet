@@ -5,54 +5,9 @@ import random
 import ../band { Band }
 import ../bandprinter { Driver }
 import ../demo/shop
-import ../machine { Column, Mark, Mechanism, PowerLimit, Timestamp }
+import ../machine { Column, Mark, Mechanism, Timestamp }
 import ../simulator { Printer }
-
-const feed_time = 14ms
-
-// A quarter of the columns are blank, and each slug is as likely as any other.
-fn random_line(edit rng: random.Rng, band: Band) -> Text {
-  var line = ""
-  for _ in 0..132 {
-    line.push_char(if rng.chance(0.25) { ' ' } else { band.letters[rng.below(band.slug_count)] })
-  }
-
-  line
-}
-
-// Checks every line against the paper.
-fn simulate_run(band: Band, power_limit: PowerLimit, line_count: Int) {
-  machine = shop.machine(power_limit)
-  var driver = Driver(machine, [band]), printer = Printer(machine, band, feed_time: feed_time)
-  var rng = random.new(1), total = 0s, slowest = 0s
-
-  // Line 0 isn't timed, since it waits for the band to be identified.
-  for row in 0..=line_count {
-    line = random_line(edit rng, band)
-    start = printer.paper_rests_at
-    driver.load(line)
-    while driver.is_busy {
-      mark = printer.next_mark()
-      _ = with Mechanism = edit printer { driver.on_mark(mark) }
-    }
-
-    if printer.paper[row] != line.trim_end() { panic("line {row} was misprinted") }
-    if row > 0 {
-      total += printer.paper_rests_at - start
-      slowest = max(slowest, printer.paper_rests_at - start)
-    }
-  }
-
-  per_line = total / line_count
-  Console.print(
-    "band {band.id}, limit {power_limit}: {1m / per_line} lines a minute, "
-      + "{revolutions(per_line, band)} revolutions a line, {revolutions(slowest, band)} at worst"
-  )
-}
-
-fn revolutions(line_time: Duration, band: Band) -> Text {
-  ((line_time - feed_time).float_seconds() / (532us * band.slug_count).float_seconds()).to_fixed(2)
-}
+import ./pace { feed_time, random_line }
 
 // This does no work, so that only the driver is timed.
 type Idle {}
@@ -92,7 +47,12 @@ fn main() -> u8 {
   }
 
   for band in shop.bands() {
-    for power_limit in [u16(2), 4, 8, 16, 132] { simulate_run(band, power_limit, line_count) }
+    for power_limit in [u16(2), 4, 8, 16, 132] {
+      Console.print(
+        "band {band.id}, limit {power_limit}: {pace.measure(band, power_limit, line_count)}"
+      )
+    }
+
     time_driver(band, line_count)
   }
 
