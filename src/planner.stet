@@ -5,6 +5,7 @@
 // whole steps too, and it's enough to count them there.
 
 import ../band { Band }
+import ./load { Load }
 import ../machine { Column, Machine }
 
 // The hammer is in flight from `first_step` to `step`, when its letter is in front of it. Steps
@@ -28,14 +29,14 @@ pub type Planner {
   pub readonly strikes: List<Strike> = [],
   // These are only kept so that each line can reuse their memory.
   requests: List<Request> = [],
-  in_flight: List<u16> = [],
+  load: Load,
 }
 
 pub fn Planner.new(machine: Machine) -> Planner {
   // The timer rounds to a microsecond, which could otherwise make two planned flights touch.
   flights = machine.flight_times.map(time => time + 1us)
   flight_steps = flights.map(time => Size(time * machine.slug_pitch / machine.shortest_gap))
-  Planner { machine, flight_steps }
+  Planner { machine, flight_steps, load: Load(machine.power_limit) }
 }
 
 // Plans a strike for each letter of `line` that the band has. `origin` is the slug that's in front
@@ -46,9 +47,8 @@ pub fn Planner.plan(edit self, line: [Char], band: Band, origin: Size, start: Si
   @requests.clear()
   for column, letter in line {
     if letter == ' ' { continue }
-    reach = start + @flight_steps[column] + column * @machine.column_pitch
-    slug = band.next_slug_with(letter, origin + reach.ceil_div(@machine.slug_pitch)) else continue
-    second_chance = @meeting_step(slug_after(band, letter, slug) - origin, column)
+    slug = band.next_slug_with(letter, origin + @slugs_to_reach(column, start)) else continue
+    second_chance = @meeting_step(next_pass(band, letter, slug + 1) - origin, column)
     @requests.push(Request { column, slug, second_chance })
   }
 
@@ -57,12 +57,12 @@ pub fn Planner.plan(edit self, line: [Char], band: Band, origin: Size, start: Si
   @requests.sort_by_int(request => -request.second_chance)
 
   @strikes.clear()
-  @in_flight.clear()
+  @load.clear()
   for i in 0..@requests.size {
     column = @requests[i].column
     var slug = @requests[i].slug
-    while not @reserve(column, @meeting_step(slug - origin, column)) {
-      slug = slug_after(band, line[column], slug)
+    while @reserve(column, @meeting_step(slug - origin, column)) is some(free_step) {
+      slug = next_pass(band, line[column], origin + @slugs_to_reach(column, free_step))
     }
   }
 
@@ -78,17 +78,22 @@ fn Planner.meeting_step(self, slugs_behind: Int, column: Column) -> Int {
   slugs_behind * @machine.slug_pitch - column * @machine.column_pitch
 }
 
-// Adds a strike to the plan, if there's power to spare for the whole of its flight.
-fn Planner.reserve(edit self, column: Column, step: Int) -> Bool {
-  first_step = step - @flight_steps[column]
-  @in_flight.grow_to(step + 1, 0)
-  if @in_flight[first_step..=step].has(@machine.power_limit) { return false }
-
-  for edit hammers in @in_flight[first_step..=step] { hammers += 1 }
-  @strikes.push(Strike { column, first_step, step })
-  true
+// How far behind the origin the first slug is that a column can strike, if its hammer isn't in
+// flight before step `start`.
+fn Planner.slugs_to_reach(self, column: Column, start: Int) -> Int {
+  (start + @flight_steps[column] + column * @machine.column_pitch).ceil_div(@machine.slug_pitch)
 }
 
-fn slug_after(band: Band, letter: Char, slug: Size) -> Size {
-  band.next_slug_with(letter, slug + 1) else panic("a letter that came by once will come again")
+// Adds a strike to the plan and returns none, if there's power to spare for the whole of its
+// flight. Otherwise it returns a step before which a later flight would meet the same shortage.
+fn Planner.reserve(edit self, column: Column, step: Int) -> Int? {
+  first_step = step - @flight_steps[column]
+  if @load.reserve(first_step, step) is some(free_step) { return free_step }
+
+  @strikes.push(Strike { column, first_step, step })
+  none
+}
+
+fn next_pass(band: Band, letter: Char, from: Size) -> Size {
+  band.next_slug_with(letter, from) else panic("a letter that came by once will come again")
 }

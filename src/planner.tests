@@ -1,4 +1,4 @@
-import ../machine { Pitch }
+import ../machine { Pitch, PowerLimit, Span }
 import ./samples { machine_with }
 
 // A is common, D appears once, and Z not at all.
@@ -89,4 +89,35 @@ test "a plan leaves nothing behind for the next one" {
   }
 
   expect planner.strikes == planned(machine, "ABCD".char_list(), 3, 5)
+}
+
+test "a line is planned with each limit at either end" {
+  flight = each(Span(1us), Span(1s))
+  gap = each(Span(1us), Span(1s))
+  machine = Machine {
+    flight_times: List.filled(132, flight),
+    rebound_time: 1s,
+    power_limit: each(PowerLimit(1), PowerLimit(65535)),
+    slug_pitch: each(Pitch(1), Pitch(255)),
+    column_pitch: each(Pitch(1), Pitch(255)),
+    shortest_gap: gap,
+    longest_gap: gap,
+  }
+
+  for slug_count in [21, 65536] {
+    band = Band(1, "A".repeat(slug_count - 1) + "B")
+    for letter in ['A', 'B'] {
+      var planner = Planner(machine)
+      planner.plan(List<Char>.filled(132, letter), band, slug_count - 1, 1)
+      strikes = planner.strikes
+      expect strikes.map(strike => strike.column).sorted() == List.filled_by(132, i => Size(i))
+      for strike in strikes {
+        place = strike.step + strike.column * machine.column_pitch
+        expect place % machine.slug_pitch == 0
+        expect (place / machine.slug_pitch % slug_count == 0) == (letter == 'B')
+        load = strikes.count(other => other.first_step <= strike.step <= other.step)
+        expect load <= machine.power_limit
+      }
+    }
+  }
 }
