@@ -218,8 +218,8 @@ fn Driver.fire_due_hammers(edit self, position: Position) {
   @steps_moved += @interlock.machine.slug_pitch
   deadline = position.at + @tracker.longest_gap
 
-  // Even the longest gap is less than two slugs of travel.
-  horizon = @steps_moved + 2 * @interlock.machine.slug_pitch
+  // A hammer is fired less than a step before its first_step, so none beyond this is due.
+  horizon = @steps_moved + position.steps_in(@tracker.longest_gap, @interlock.machine)
   for index in reverse 0..@planner.strikes.size {
     strike = @planner.strikes[index]
     if strike.first_step > horizon { break }

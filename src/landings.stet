@@ -30,7 +30,8 @@ pub fn Landings.add(edit self, at: Timestamp, steps: Int) { @awaited.push(Landin
 
 // Checks the hammers that struck between two marks, which are one slug apart.
 pub fn Landings.check(edit self, previous: Timestamp, latest: Timestamp) {
-  gap = latest - previous
+  gap = (latest - previous).micros()
+  allowed = (gap - @sensor_jitter.micros() * true_parts_of_slug) * @slug_pitch
   for index in reverse 0..@awaited.size {
     landing = @awaited[index]
     if landing.at > latest {
@@ -39,11 +40,8 @@ pub fn Landings.check(edit self, previous: Timestamp, latest: Timestamp) {
     }
 
     // The strike was this much early or late, times slug_pitch.
-    error = ((landing.at - previous) * @slug_pitch - gap * landing.steps).abs()
-    if (error + @sensor_jitter * @slug_pitch) * true_parts_of_slug > gap * @slug_pitch {
-      @doubtful += 1
-    }
-
+    error = (landing.at - previous).micros() * @slug_pitch - gap * landing.steps
+    if error.abs() * true_parts_of_slug > allowed { @doubtful += 1 }
     _ = @awaited.swap_remove(index)
   }
 }

@@ -140,7 +140,7 @@ fn Tracker.is_even(self, gap: Duration, recent_time: Duration) -> Bool {
 
   // How far off the recent time could be for that speed. Jitter at a gap's two ends can explain
   // some of the difference, but it also blurs the recent time itself.
-  difference = (gap * speed_gaps - recent_time).abs().micros()
+  difference = (gap.micros() * speed_gaps - recent).abs()
   drift = max(difference - 2 * jitter * speed_gaps, 0) + 2 * jitter
 
   // The aim is off by jitter + drift * lead_time / recent, and a slug takes recent / speed_gaps.
