@@ -21,16 +21,26 @@ pub type Band {
   claim @letters.size == @slug_count and @ascii_slugs.size == 128
   claim is_indexed(@letters, @ascii_slugs, @other_slugs)
 
-// Says that the index has an entry for exactly the letters that are on the band.
+// Says that the index lists the right slugs for every letter.
 spec fn is_indexed(letters: [Char], ascii: [List<Slug>], other: Map<Char, List<Slug>>) -> Bool {
-  every letter: Char {
-    letters.has(letter)
-      == if Int(letter) < 128 {
-        Int(letter) < ascii.size and ascii[Int(letter)].size > 0
-      } else {
-        other.get(letter) is some(slugs) and slugs.size > 0
-      }
-  }
+  every letter: Char { lists_slugs(entry(ascii, other, letter), letters, letter) }
+}
+
+spec fn entry(ascii: [List<Slug>], other: Map<Char, List<Slug>>, letter: Char) -> [Slug] {
+  if Int(letter) < 128 and Int(letter) < ascii.size { return ascii[Int(letter)] }
+  slugs = other.get(letter) else return []
+  slugs
+}
+
+// Says that `slugs` has each slug that carries a letter, and no others, in rising order.
+pub spec fn lists_slugs(slugs: [Slug], letters: [Char], letter: Char) -> Bool {
+  (every slug in slugs { slug < letters.size and letters[slug] == letter })
+    and (every slug in 0..letters.size {
+      letters[slug] != letter or any each in slugs { each == slug }
+    })
+    and every i in 0..slugs.size {
+      every j in 0..i { slugs[j] < slugs[i] }
+    }
 }
 
 pub data BadBandLength { slug_count: Int }
@@ -43,6 +53,7 @@ BadBandLength is Shown {
 
 // `id` is the number in the band's label, and `letters` has the letter on each slug, from slug 0.
 pub fn Band.new(id: u8, letters: Str) -> Band fails BadBandLength {
+  claim succeeds == (label.size <= letters.char_count() <= 65536)
   claim if succeeds { result.id == id and result.letters == letters.char_list() }
 
   chars = letters.char_list()
@@ -64,6 +75,8 @@ pub fn Band.new(id: u8, letters: Str) -> Band fails BadBandLength {
 
 // Returns the slugs that carry a letter, in rising order.
 pub fn Band.slugs_with(self, letter: Char) -> [Slug] {
+  claim lists_slugs(result, @letters, letter)
+
   if Int(letter) < 128 { return @ascii_slugs[Int(letter)] }
   slugs = @other_slugs.get(letter) else return []
   slugs
@@ -75,9 +88,21 @@ pub fn Band.has(self, letter: Char) -> Bool {
   not @slugs_with(letter).is_empty()
 }
 
+// The letter on a slug, whose number keeps counting into the band's later revolutions.
+pub spec fn Band.letter_on(self, slug: Int) -> Char { @letters[slug.floor_mod(@slug_count)] }
+
 // Returns the first slug from `from` on that carries a letter. Both numbers keep counting past the
 // end of the band, into its later revolutions.
 pub fn Band.next_slug_with(self, letter: Char, from: Size) -> Int? {
+  claim (result is not none) == @letters.has(letter)
+  claim if result is some(slug) {
+    from <= slug < from + @slug_count and @letter_on(slug) == letter
+  }
+
+  claim if result is some(slug) {
+    every passed in from..slug { @letter_on(passed) != letter }
+  }
+
   slugs = @slugs_with(letter)
   first = try slugs.first()
   offset = from % @slug_count
