@@ -21,8 +21,14 @@ data Request {
   second_chance: Int,
 }
 
+spec fn is_for_letter(request: Request, line: [Char], band: Band) -> Bool {
+  request.column < line.size
+    and line[request.column] != ' '
+    and band.letter_on(request.slug) == line[request.column]
+}
+
 pub type Planner {
-  machine: Machine,
+  pub readonly machine: Machine,
   // For each column, how many whole steps pass during a flight, when the band is at its fastest.
   flight_steps: List<Size>,
   // What's left of the plan. The earliest first_step is last, where it's cheap to remove.
@@ -30,6 +36,21 @@ pub type Planner {
   // These are only kept so that each line can reuse their memory.
   requests: List<Request> = [],
   load: Load,
+}
+
+// Says that a letter is exactly in front of a column, this many steps after slug `origin` was in
+// front of column 0.
+pub spec fn is_in_front(
+  letter: Char,
+  column: Int,
+  steps: Int,
+  origin: Int,
+  band: Band,
+  machine: Machine,
+) -> Bool {
+  place = origin * machine.slug_pitch + steps + column * machine.column_pitch
+  place.floor_mod(machine.slug_pitch) == 0
+    and band.letter_on(place.floor_div(machine.slug_pitch)) == letter
 }
 
 pub fn Planner.new(machine: Machine) -> Planner {
@@ -44,8 +65,26 @@ pub fn Planner.new(machine: Machine) -> Planner {
 pub fn Planner.plan(edit self, line: [Char], band: Band, origin: Size, start: Size) {
   require line.size <= @flight_steps.size
 
+  claim @machine == old @machine
+  claim every strike in @strikes {
+    strike.column < line.size
+      and line[strike.column] != ' '
+      and is_in_front(line[strike.column], strike.column, strike.step, origin, band, @machine)
+  }
+
+  claim every column, letter in line {
+    @strikes.count(strike => strike.column == column)
+      == Int(letter != ' ' and band.letters.has(letter))
+  }
+
   @requests.clear()
   for column, letter in line {
+    invariant every request in @requests { is_for_letter(request, line, band) }
+    invariant every each in 0..line.size {
+      @requests.count(request => request.column == each)
+        == Int(each < column and line[each] != ' ' and band.letters.has(line[each]))
+    }
+
     if letter == ' ' { continue }
     slug = band.next_slug_with(letter, origin + @slugs_to_reach(column, start)) else continue
     second_chance = @meeting_step(next_pass(band, letter, slug + 1) - origin, column)
@@ -59,11 +98,20 @@ pub fn Planner.plan(edit self, line: [Char], band: Band, origin: Size, start: Si
   @strikes.clear()
   @load.clear()
   for i in 0..@requests.size {
-    column = @requests[i].column
-    var slug = @requests[i].slug
-    while @reserve(column, @meeting_step(slug - origin, column)) is some(free_step) {
-      slug = next_pass(band, line[column], origin + @slugs_to_reach(column, free_step))
+    invariant every strike in @strikes {
+      strike.column < line.size
+        and line[strike.column] != ' '
+        and is_in_front(line[strike.column], strike.column, strike.step, origin, band, @machine)
     }
+
+    invariant every each in 0..line.size {
+      @strikes.count(strike => strike.column == each)
+        == @requests[..i].count(request => request.column == each)
+    }
+
+    request = @requests[i]
+    strike = @reserve(request, line[request.column], band, origin)
+    @strikes.push(strike)
   }
 
   @strikes.sort_by_int(strike => -strike.first_step)
@@ -84,14 +132,24 @@ fn Planner.slugs_to_reach(self, column: Column, start: Int) -> Int {
   (start + @flight_steps[column] + column * @machine.column_pitch).ceil_div(@machine.slug_pitch)
 }
 
-// Adds a strike to the plan and returns none, if there's power to spare for the whole of its
-// flight. Otherwise it returns a step before which a later flight would meet the same shortage.
-fn Planner.reserve(edit self, column: Column, step: Int) -> Int? {
-  first_step = step - @flight_steps[column]
-  if @load.reserve(first_step, step) is some(free_step) { return free_step }
+// Reserves power for the first pass of a letter at which there's enough for the whole flight.
+fn Planner.reserve(edit self, request: Request, letter: Char, band: Band, origin: Size) -> Strike {
+  proved require band.letter_on(request.slug) == letter
 
-  @strikes.push(Strike { column, first_step, step })
-  none
+  claim identical(self, Planner { ..old self, load: @load })
+  claim result.column == request.column
+  claim is_in_front(letter, result.column, result.step, origin, band, @machine)
+
+  column = request.column
+  var slug = request.slug
+  loop {
+    invariant band.letter_on(slug) == letter
+
+    step = @meeting_step(slug - origin, column)
+    first_step = step - @flight_steps[column]
+    free_step = @load.reserve(first_step, step) else return Strike { column, first_step, step }
+    slug = next_pass(band, letter, origin + @slugs_to_reach(column, free_step))
+  }
 }
 
 fn next_pass(band: Band, letter: Char, from: Size) -> Size {
