@@ -65,7 +65,13 @@ pub type Driver {
 
 // `bands` has every band that an operator might install.
 pub fn Driver.new(machine: Machine, bands: [Band]) -> Driver fails DuplicateBand {
-  claim if succeeds { result.interlock.machine == machine }
+  claim fails == any i in 0..bands.size {
+    any j in 0..i { bands[i].id == bands[j].id }
+  }
+
+  claim if succeeds {
+    result.interlock.machine == machine and identical(result.bands, bands)
+  }
 
   for i, band in bands {
     if bands[..i].any(other => other.id == band.id) { fail DuplicateBand { id: band.id } }
@@ -105,6 +111,7 @@ pub fn Driver.load(edit self, line: Str) fails LoadError {
   }
 
   claim if fails { identical(self, old self) }
+  claim identical(@tracker, old @tracker) and identical(@bands, old @bands)
   claim @interlock.flights == old @interlock.flights
     and @interlock.machine == old @interlock.machine
   claim @interlock.paper_rests_at == old @interlock.paper_rests_at
@@ -137,6 +144,16 @@ pub fn Driver.on_mark(edit self, mark: Mark) -> Report? uses Mechanism {
   claim @tracker.unbroken_marks == unbroken_marks and @tracker.last_mark_at == mark.at
   claim before Mechanism.fire(_, at) {
     unbroken_marks >= label.size and at <= mark.at + old @interlock.machine.longest_gap
+  }
+
+  // Nothing is printed unless the band is ready. That takes one of the driver's bands whose label
+  // the marks have shown, at its own length, since they last stopped.
+  claim @tracker.marks == old @tracker.marks + [mark] and identical(@bands, old @bands)
+  claim if Mechanism.fire called or result is not none { @status_at_last_mark is :ready(_) }
+  claim if @status_at_last_mark is :ready(id) {
+    @tracker.shows_position(id, @tracker.slug()) and any band in @bands {
+      band.id == id and @tracker.shows_revolution(id, band.slug_count, @tracker.measured_at.marks)
+    }
   }
 
   // A finished line had each of its letters either fired exactly once or reported, and a letter is

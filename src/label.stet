@@ -9,9 +9,18 @@ pub const size = 21
 
 const start: u32 = 0b01110
 
+// Says whether a mark of an id's label is wide. `age` is 0 for its last mark, and 20 for its first.
+pub spec fn is_wide(id: u8, age: Int) -> Bool {
+  if 0 <= age < 16 { (((id >> (age / 2)) & 1) == 1) == (age % 2 == 1) } else { 17 <= age <= 19 }
+}
+
 // Returns the id, if a label has just ended. `widths` has a bit for each recent mark, which is 1
 // for a wide one. The newest is the lowest bit.
 pub fn read_id(widths: u32) -> u8? {
+  claim every id: u8 {
+    (result == id) == every age in 0..21 { (((widths >> age) & 1) == 1) == is_wide(id, age) }
+  }
+
   if ((widths >> 16) & 0b11111) != start { return none }
   if ((widths ^ (widths >> 1)) & 0x5555) != 0x5555 { return none }
 

@@ -1,5 +1,6 @@
 // Follows the timing marks, to learn which band is installed, where it is and how fast it's moving.
 
+import ./history { has_gaps, has_label, has_no_stop }
 import ./label
 import ../machine { Machine, Mark, Span, Timestamp }
 
@@ -54,9 +55,51 @@ pub type Tracker {
   // The count from one label to the next. It outlasts a single missed mark, so that one label is
   // then enough to find the position again.
   revolution: Count? = none,
+  // Every mark so far, and how many there were when `revolution` was counted.
+  pub readonly marks: ProofOnly<List<Mark>> = proof_only([]),
+  pub readonly measured_at: ProofOnly<Tally> = proof_only(Tally { marks: 0 }),
 }
+  claim @last_mark_at == @marks.last()?.at
+  claim has_gaps(@marks, @marks.size - @unbroken_marks, @marks.size, @shortest_gap, @longest_gap)
+  claim every age in 0..21 {
+    if age < @marks.size {
+      (((@widths >> age) & 1) == 1) == @marks[@marks.size - 1 - age].is_wide
+    }
+  }
+
   // Marks are only counted from a label that was read whole, with none missed in it or since.
   claim if @since_label is some(count) { @unbroken_marks >= label.size + count.marks }
+  claim if @since_label is some(count) {
+    has_label(@marks, @marks.size - count.marks, count.band_id)
+  }
+  claim if @revolution is some(count) {
+    @shows_revolution(count.band_id, count.marks, @measured_at.marks)
+  }
+  claim if @since_label is some(count) and @revolution is some(revolution) {
+    count.band_id == revolution.band_id and count.marks < revolution.marks
+  }
+
+pub spec data Tally { marks: Int }
+
+// Says that a label of this id ended `slug` marks ago, and that every mark from its first to the
+// latest came on time.
+pub spec fn Tracker.shows_position(self, id: u8, slug: Int) -> Bool {
+  end = @marks.size - slug
+  has_label(@marks, end, id)
+    and has_gaps(@marks, end - label.size, @marks.size, @shortest_gap, @longest_gap)
+}
+
+// Says that a label of this id ended at `end`, and another `slug_count` marks before that, with
+// every mark on time. Nor have the marks since stopped for long enough to change the band.
+pub spec fn Tracker.shows_revolution(self, id: u8, slug_count: Int, end: Int) -> Bool {
+  has_label(@marks, end, id)
+    and has_label(@marks, end - slug_count, id)
+    and has_gaps(@marks, end - slug_count - label.size, end, @shortest_gap, @longest_gap)
+    and has_no_stop(@marks, end - 1, @longest_gap * 2)
+}
+
+// The slug that's in front of column 0, if the position is known.
+pub spec fn Tracker.slug(self) -> Int { @since_label?.marks else 0 }
 
 pub fn Tracker.new(machine: Machine) -> Tracker {
   Tracker {
@@ -76,6 +119,13 @@ pub fn Tracker.observe(edit self, mark: Mark) -> Position? {
     position.at == mark.at and @unbroken_marks >= label.size + position.slug
   }
 
+  claim @marks == old @marks + [mark]
+  claim if result is some(position) {
+    position.slug == @slug()
+      and @shows_position(position.band_id, position.slug)
+      and @shows_revolution(position.band_id, position.slug_count, @measured_at.marks)
+  }
+
   if not @is_on_time(mark.at) {
     // A longer silence, or a burst of noise, could hide a change to a band with the same id.
     if @has_stopped(mark.at) or @since_label is none { @revolution = none }
@@ -92,6 +142,7 @@ pub fn Tracker.observe(edit self, mark: Mark) -> Position? {
   }
 
   @last_mark_at = mark.at
+  @marks = proof_only(@marks + [mark])
   @unbroken_marks += 1
   @widths = (@widths <<% 1) | u64(mark.is_wide)
   if edit @since_label is some(count) { count.marks += 1 }
@@ -101,12 +152,14 @@ pub fn Tracker.observe(edit self, mark: Mark) -> Position? {
   if @since_label is some(count)
       and count.marks >= 2 * label.size
       and label.is_likely(u32.wrap(@widths >> label.size)) {
-    @forget_band()
+    @since_label = none
+    @revolution = none
   }
 
   if @unbroken_marks >= label.size and label.read_id(u32.wrap(@widths)) is some(band_id) {
     if @since_label?.band_id == band_id {
       @revolution = @since_label
+      @measured_at = proof_only(Tally { marks: @marks.size })
     } else if @revolution?.band_id != band_id {
       @revolution = none
     }
@@ -118,7 +171,8 @@ pub fn Tracker.observe(edit self, mark: Mark) -> Position? {
   revolution = try @revolution
   if count.marks >= revolution.marks {
     // The label didn't come round when it should have, so neither count can be trusted.
-    @forget_band()
+    @since_label = none
+    @revolution = none
     return none
   }
 
@@ -146,11 +200,6 @@ fn Tracker.is_even(self, gap: Duration, recent_time: Duration) -> Bool {
   // The aim is off by jitter + drift * lead_time / recent, and a slug takes recent / speed_gaps.
   (jitter * recent + drift * @lead_time.micros()) * speed_gaps * steady_parts_of_slug
     <= recent * recent
-}
-
-fn Tracker.forget_band(edit self) {
-  @since_label = none
-  @revolution = none
 }
 
 // A late mark means that one was missed, and an early one that the sensor saw one that isn't there.
