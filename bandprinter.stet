@@ -11,7 +11,7 @@ import ./machine { Machine, Mark, Mechanism, Timestamp }
 import ./src/interlock { Interlock }
 import ./src/label
 import ./src/landings { Landings }
-import ./src/planner { Planner }
+import ./src/planner { Planner, is_in_front }
 import ./src/tracker { Position, Tracker }
 
 pub type Missing = interlock.Missing
@@ -62,6 +62,40 @@ pub type Driver {
 }
   claim @tracker.shortest_gap == @interlock.machine.shortest_gap
   claim @tracker.longest_gap == @interlock.machine.longest_gap
+  claim @planner.machine == @interlock.machine
+  claim every i in 0..@bands.size {
+    every j in 0..i { @bands[i].id != @bands[j].id }
+  }
+
+  // A plan is for the current line, on the band that's installed, from where that is now.
+  claim if not @planner.strikes.is_empty() {
+    @is_busy and any band in @bands {
+      @tracker.follows(band.id, band.slug_count) and @is_aimed_at(band)
+    }
+  }
+
+// Says that each planned strike will find its column's letter in front of it.
+spec fn Driver.is_aimed_at(self, band: Band) -> Bool {
+  every strike in @planner.strikes {
+    strike.column < @interlock.line.size
+      and is_in_front(
+        @interlock.line[strike.column],
+        strike.column,
+        strike.step - @steps_moved,
+        @tracker.slug(),
+        band,
+        @interlock.machine,
+      )
+  }
+}
+
+// Says that the band is `@bands[installed]`, and that `position` is where it is now.
+spec fn Driver.is_at(self, installed: Int, position: Position) -> Bool {
+  0 <= installed < @bands.size
+    and @tracker.is_at(position)
+    and @bands[installed].id == position.band_id
+    and @bands[installed].slug_count == position.slug_count
+}
 
 // `bands` has every band that an operator might install.
 pub fn Driver.new(machine: Machine, bands: [Band]) -> Driver fails DuplicateBand {
@@ -128,6 +162,7 @@ pub fn Driver.load(edit self, line: Str) fails LoadError {
 // its paper feed have been ordered, and the next line can then be loaded.
 pub fn Driver.on_mark(edit self, mark: Mark) -> Report? uses Mechanism {
   claim never uses Mechanism except [Interlock.fire, Interlock.finish_line]
+  claim never uses Mechanism except [Driver.fire_due_hammers, Interlock.finish_line]
   claim @interlock.line == old @interlock.line and @interlock.machine == old @interlock.machine
 
   // The interlock's claims speak of its records, so those must never be started afresh.
@@ -156,6 +191,13 @@ pub fn Driver.on_mark(edit self, mark: Mark) -> Report? uses Mechanism {
     }
   }
 
+  // A letter that the band lacks is never fired.
+  claim every Mechanism.fire(column, _) returned _ {
+    column < @interlock.line.size and any band in @bands {
+      @status_at_last_mark == :ready(band.id) and band.letters.has(@interlock.line[column])
+    }
+  }
+
   // A finished line had each of its letters either fired exactly once or reported, and a letter is
   // only reported if the installed band lacks it.
   claim if result is some(report) {
@@ -181,16 +223,39 @@ pub fn Driver.on_mark(edit self, mark: Mark) -> Report? uses Mechanism {
     @landings.give_up()
   }
 
-  position = @tracker.observe(mark) else return @pause(:searching)
-  id = position.band_id
-  installed = @bands.find_where(band => band.id == id) else return @pause(:unknown_band(id))
-  if @bands[installed].slug_count != position.slug_count { return @pause(:wrong_length(id)) }
-  if not position.is_steady { return @pause(:unsteady(id)) }
+  (position, installed) = locate(edit @tracker, mark, @bands) catch status {
+    // The interlock still knows which columns are left, so the line can be resumed.
+    @status_at_last_mark = status
+    @planner.clear()
+    return none
+  }
 
-  @status_at_last_mark = :ready(id)
+  @status_at_last_mark = :ready(position.band_id)
   if not @is_busy { return none }
 
-  @fire_due_hammers(position)
+  @steps_moved += @interlock.machine.slug_pitch
+  prove if not @planner.strikes.is_empty() { (old self).is_aimed_at(@bands[installed]) }
+  prove every strike in @planner.strikes {
+    is_in_front(
+      @interlock.line[strike.column],
+      strike.column,
+      strike.step - @steps_moved,
+      @tracker.slug(),
+      @bands[installed],
+      @interlock.machine,
+    )
+  } by {
+    planner.counts_from_next_slug(
+      @interlock.line[strike.column],
+      strike.column,
+      strike.step - old @steps_moved,
+      (old self).tracker.slug(),
+      @bands[installed],
+      @interlock.machine,
+    )
+  }
+
+  @fire_due_hammers(installed, position)
   if not @planner.strikes.is_empty() { return none }
 
   // Waiting for the paper keeps a plan's start close to the mark that it's measured from.
@@ -205,16 +270,22 @@ pub fn Driver.on_mark(edit self, mark: Mark) -> Report? uses Mechanism {
   Report { missing: @interlock.finish_line(mark.at) }
 }
 
-// Drops the plan. The interlock still knows which columns are left, so the line can be resumed.
-fn Driver.pause(edit self, status: Status) -> Report? {
-  @status_at_last_mark = status
-  @planner.clear()
-  none
+// Passes a mark to the tracker, and returns the position and which of `bands` is installed. If
+// nothing may be printed, it fails with the reason.
+fn locate(edit tracker: Tracker, mark: Mark, bands: [Band]) -> (Position, Size) fails Status {
+  position = tracker.observe(mark) else fail :searching
+  id = position.band_id
+  installed = bands.find_where(band => band.id == id) else fail :unknown_band(id)
+  if bands[installed].slug_count != position.slug_count { fail :wrong_length(id) }
+  if not position.is_steady { fail :unsteady(id) }
+  (position, installed)
 }
 
 // Plans the columns that are left. The plan starts after the next mark, so the time that it takes
 // to make delays no hammer.
 fn Driver.plan(edit self, installed: Size, position: Position) {
+  proved require @is_busy and @is_at(installed, position)
+
   is_still_at = max(@interlock.paper_rests_at, @interlock.last_strike_at)
   wait = max(is_still_at - position.at, @tracker.longest_gap)
 
@@ -226,13 +297,39 @@ fn Driver.plan(edit self, installed: Size, position: Position) {
 
 // Orders each hammer that has to fire before the next mark is overdue. One that can't be fired
 // leaves its column unstruck, for the next plan.
-fn Driver.fire_due_hammers(edit self, position: Position) {
+fn Driver.fire_due_hammers(edit self, installed: Size, position: Position) {
+  proved require @is_at(installed, position)
+
+  // Each hammer is timed to land just as a slug with its column's letter is in front of it, if the
+  // band keeps the mean speed of its last 16 gaps.
+  spec machine = old @interlock.machine
+  claim before Mechanism.fire(column, at) {
+    column < old @interlock.line.size and any steps: Int {
+      is_in_front(
+        old @interlock.line[column],
+        column,
+        steps,
+        position.slug,
+        old @bands[installed],
+        machine,
+      )
+        and at
+          == position.at
+            + position.recent_time * steps / (16 * machine.slug_pitch)
+            - machine.flight_times[column]
+    }
+  }
+
+  claim every Mechanism.fire(column, _) returned _ {
+    column < @interlock.line.size and @bands[installed].letters.has(@interlock.line[column])
+  }
+
+  claim identical(@tracker, old @tracker) and identical(@bands, old @bands)
   claim before Mechanism.fire(_, at) { at <= position.at + old @tracker.longest_gap }
   claim @interlock.line == old @interlock.line and @interlock.machine == old @interlock.machine
   claim @interlock.keeps_records_of(old @interlock)
   claim @interlock.paper_rests_at == old @interlock.paper_rests_at
 
-  @steps_moved += @interlock.machine.slug_pitch
   deadline = position.at + @tracker.longest_gap
 
   // A hammer is fired less than a step before its first_step, so none beyond this is due.

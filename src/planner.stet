@@ -53,6 +53,35 @@ pub spec fn is_in_front(
     and band.letter_on(place.floor_div(machine.slug_pitch)) == letter
 }
 
+// Steps can as well be counted from the next slug, even where that starts another revolution.
+pub proof fn counts_from_next_slug(
+  letter: Char,
+  column: Int,
+  steps: Int,
+  origin: Int,
+  band: Band,
+  machine: Machine,
+) {
+  require 0 <= origin < band.slug_count, is_in_front(letter, column, steps, origin, band, machine)
+
+  claim is_in_front(
+    letter,
+    column,
+    steps - machine.slug_pitch,
+    (origin + 1) % band.slug_count,
+    band,
+    machine,
+  )
+
+  if origin + 1 == band.slug_count {
+    place = origin * machine.slug_pitch + steps + column * machine.column_pitch
+    slug = place.floor_div(machine.slug_pitch)
+    prove steps - machine.slug_pitch + column * machine.column_pitch
+      == (slug - band.slug_count) * machine.slug_pitch
+    prove band.letter_on(slug - band.slug_count) == band.letter_on(slug)
+  }
+}
+
 pub fn Planner.new(machine: Machine) -> Planner {
   // The timer rounds to a microsecond, which could otherwise make two planned flights touch.
   flights = machine.flight_times.map(time => time + 1us)

@@ -61,6 +61,9 @@ pub type Tracker {
 }
   claim @last_mark_at == @marks.last()?.at
   claim has_gaps(@marks, @marks.size - @unbroken_marks, @marks.size, @shortest_gap, @longest_gap)
+  claim every age in 0..min(@unbroken_marks, speed_gaps) {
+    @recent_marks[(@unbroken_marks - 1 - age) % speed_gaps] == @marks[@marks.size - 1 - age].at
+  }
   claim every age in 0..21 {
     if age < @marks.size {
       (((@widths >> age) & 1) == 1) == @marks[@marks.size - 1 - age].is_wide
@@ -101,6 +104,23 @@ pub spec fn Tracker.shows_revolution(self, id: u8, slug_count: Int, end: Int) ->
 // The slug that's in front of column 0, if the position is known.
 pub spec fn Tracker.slug(self) -> Int { @since_label?.marks else 0 }
 
+// Says that the position is known, on a band with this id and length.
+pub spec fn Tracker.follows(self, id: u8, slug_count: Int) -> Bool {
+  @since_label is not none
+    and @revolution is some(count)
+    and count.band_id == id
+    and count.marks == slug_count
+}
+
+// Says that `position` is the one for the latest mark.
+pub spec fn Tracker.is_at(self, position: Position) -> Bool {
+  @follows(position.band_id, position.slug_count)
+    and position.slug == @slug()
+    and @marks.size > speed_gaps
+    and position.at == @marks[@marks.size - 1].at
+    and position.recent_time == position.at - @marks[@marks.size - 1 - speed_gaps].at
+}
+
 pub fn Tracker.new(machine: Machine) -> Tracker {
   Tracker {
     shortest_gap: machine.shortest_gap,
@@ -121,9 +141,23 @@ pub fn Tracker.observe(edit self, mark: Mark) -> Position? {
 
   claim @marks == old @marks + [mark]
   claim if result is some(position) {
-    position.slug == @slug()
+    @is_at(position)
       and @shows_position(position.band_id, position.slug)
       and @shows_revolution(position.band_id, position.slug_count, @measured_at.marks)
+  }
+
+  // From one known position to the next, it's the same band, and it has moved by one slug.
+  claim if result is some(position) {
+    every id: u8 {
+      every slug_count: Size {
+        if (old self).follows(id, slug_count) {
+          position.band_id == id
+            and if position.slug_count == slug_count {
+              position.slug == ((old self).slug() + 1) % slug_count
+            }
+        }
+      }
+    }
   }
 
   if not @is_on_time(mark.at) {
@@ -133,7 +167,7 @@ pub fn Tracker.observe(edit self, mark: Mark) -> Position? {
     @since_label = none
   }
 
-  recent_time = mark.at - replace(edit @recent_marks[@unbroken_marks % speed_gaps], mark.at)
+  recent_time = mark.at - @recent_marks[@unbroken_marks % speed_gaps]
   if @marks_to_settle > 0 { @marks_to_settle -= 1 }
   if @unbroken_marks >= speed_gaps
       and @last_mark_at is some(last)
@@ -141,6 +175,7 @@ pub fn Tracker.observe(edit self, mark: Mark) -> Position? {
     @marks_to_settle = speed_gaps
   }
 
+  @recent_marks[@unbroken_marks % speed_gaps] = mark.at
   @last_mark_at = mark.at
   @marks = proof_only(@marks + [mark])
   @unbroken_marks += 1
