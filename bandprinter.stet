@@ -74,6 +74,12 @@ pub type Driver {
     }
   }
 
+  // It has at most one strike for a column, and only for one that's still to be struck.
+  claim every column: Int { @planner.strikes_for(column) <= 1 }
+  claim every strike in @planner.strikes {
+    strike.column < @interlock.unstruck.size and @interlock.unstruck[strike.column] != ' '
+  }
+
 // Says that each planned strike will find its column's letter in front of it.
 spec fn Driver.is_aimed_at(self, band: Band) -> Bool {
   every strike in @planner.strikes {
@@ -214,6 +220,15 @@ pub fn Driver.on_mark(edit self, mark: Mark) -> Report? uses Mechanism {
     }
   }
 
+  // The feed is ordered at the same mark as the last hammer. If a hammer was fired and the line
+  // isn't done, that's because a letter that the band has is still to be struck.
+  claim if Mechanism.fire called and result is none {
+    any band in @bands {
+      @status_at_last_mark == :ready(band.id)
+        and any letter in @interlock.unstruck { letter != ' ' and band.letters.has(letter) }
+    }
+  }
+
   claim Mechanism.advance_paper.calls.size == Int(result is not none)
   claim (result is not none) == (old @is_busy and not @is_busy)
 
@@ -256,7 +271,13 @@ pub fn Driver.on_mark(edit self, mark: Mark) -> Report? uses Mechanism {
   }
 
   @fire_due_hammers(installed, position)
-  if not @planner.strikes.is_empty() { return none }
+  if not @planner.strikes.is_empty() {
+    spec column = @planner.strikes[0].column
+    prove @is_aimed_at(@bands[installed])
+    prove @interlock.unstruck[column] != ' '
+      and @bands[installed].letters.has(@interlock.unstruck[column])
+    return none
+  }
 
   // Waiting for the paper keeps a plan's start close to the mark that it's measured from.
   if @interlock.paper_rests_at > mark.at + @tracker.longest_gap * 2 { return none }
@@ -326,6 +347,10 @@ fn Driver.fire_due_hammers(edit self, installed: Size, position: Position) {
 
   claim identical(@tracker, old @tracker) and identical(@bands, old @bands)
   claim before Mechanism.fire(_, at) { at <= position.at + old @tracker.longest_gap }
+  claim if Mechanism.fire called {
+    @interlock.paper_rests_at <= position.at + @tracker.longest_gap
+  }
+
   claim @interlock.line == old @interlock.line and @interlock.machine == old @interlock.machine
   claim @interlock.keeps_records_of(old @interlock)
   claim @interlock.paper_rests_at == old @interlock.paper_rests_at
@@ -335,6 +360,17 @@ fn Driver.fire_due_hammers(edit self, installed: Size, position: Position) {
   // A hammer is fired less than a step before its first_step, so none beyond this is due.
   horizon = @steps_moved + position.steps_in(@tracker.longest_gap, @interlock.machine)
   for index in reverse 0..@planner.strikes.size {
+    invariant index <= @planner.strikes.size
+    invariant @planner.strikes.is_empty() or @is_aimed_at(@bands[installed])
+    invariant every column: Int { @planner.strikes_for(column) <= 1 }
+    invariant every each in @planner.strikes {
+      each.column < @interlock.unstruck.size and @interlock.unstruck[each.column] != ' '
+    }
+
+    invariant every Mechanism.fire(column, _) returned _ {
+      column < @interlock.line.size and @bands[installed].letters.has(@interlock.line[column])
+    }
+
     strike = @planner.strikes[index]
     if strike.first_step > horizon { break }
 
@@ -345,5 +381,6 @@ fn Driver.fire_due_hammers(edit self, installed: Size, position: Position) {
 
     if @interlock.fire(strike.column, at) { @landings.add(strikes_at, steps) }
     @planner.remove(index)
+    prove @planner.strikes_for(strike.column) == 0
   }
 }

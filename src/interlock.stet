@@ -33,6 +33,8 @@ pub type Interlock {
   }
   claim @busy_until.size == @machine.power_limit
   claim every flight in @flights { flight.strikes_at <= @last_strike_at }
+  claim @last_strike_at == long_ago
+    or any flight in @flights { flight.strikes_at == @last_strike_at }
 
   // A column is either untouched, or it had a letter and has been fired exactly once.
   claim @unstruck.size == @line.size
@@ -90,6 +92,16 @@ pub fn Interlock.fire(edit self, column: Column, at: Timestamp) -> Bool {
     @flights == old @flights and @fired == old @fired
   }
 
+  claim every other in 0..@unstruck.size {
+    other == column or @unstruck[other] == old @unstruck[other]
+  }
+
+  // It only refuses for a reason.
+  claim (Mechanism.fire called)
+    == (old @unstruck[column] != ' '
+      and at >= old @paper_rests_at
+      and any until in old @busy_until { until < at })
+
   claim before Mechanism.fire(_, ordered_at) { ordered_at >= old @paper_rests_at }
   claim Mechanism.advance_paper never called and @paper_rests_at == old @paper_rests_at
 
@@ -113,6 +125,11 @@ pub fn Interlock.fire(edit self, column: Column, at: Timestamp) -> Bool {
 pub fn Interlock.finish_line(edit self, now: Timestamp) -> List<Missing> {
   claim before Mechanism.advance_paper(at) {
     every flight in old @flights { at >= flight.strikes_at + old @machine.rebound_time }
+  }
+
+  // It waits for nothing but the last hammer and the feed before.
+  claim before Mechanism.advance_paper(at) {
+    at == now or at == old @paper_rests_at or at == old @last_strike_at + old @machine.rebound_time
   }
 
   claim Mechanism.advance_paper.calls.size == 1 and Mechanism.fire never called

@@ -146,7 +146,20 @@ pub fn Planner.plan(edit self, line: [Char], band: Band, origin: Size, start: Si
   @strikes.sort_by_int(strike => -strike.first_step)
 }
 
-pub fn Planner.remove(edit self, index: Size) { @strikes.remove(index) }
+pub spec fn Planner.strikes_for(self, column: Int) -> Int {
+  @strikes.count(strike => strike.column == column)
+}
+
+pub fn Planner.remove(edit self, index: Size) {
+  require index < @strikes.size
+
+  claim every column: Int {
+    @strikes_for(column)
+      == (old self).strikes_for(column) - Int(column == old @strikes[index].column)
+  }
+
+  @strikes.remove(index)
+}
 
 pub fn Planner.clear(edit self) { @strikes.clear() }
 
