@@ -15,6 +15,23 @@ type Few = u16 where 1 <= it <= 4
 type Event = run(u8) | fault(Fault) | stall(u8) | latency(u8)
 type Events = List<Event> where it.size <= 20
 
+// The driver is given the first two, which have the same letters in different places. The others
+// have none of those, and each has one of the first two's id or length.
+table Spare | id: u8 | slugs: Str | repeats: Size {
+  first     | 1      | "ABCDEF"   | 8
+  second    | 2      | "FBDACE"   | 4
+  shorter   | 1      | "Z"        | 47
+  longer    | 1      | "Z"        | 49
+  half      | 1      | "Z"        | 24
+  double    | 2      | "Z"        | 48
+  unlisted  | 3      | "Z"        | 48
+}
+
+fn Spare.band(self) -> Band { Band(@id, @slugs.repeat(@repeats)) }
+
+data Turn { marks: u8, fault: Fault?, spare: Spare? }
+type Turns = List<Turn> where it.size <= 20
+
 // Passes on this many marks, and loads the line again each time that it's done. Returns how often.
 fn keep_printing(edit rig: Rig, marks: Int) -> Int {
   var lines = 0
@@ -95,6 +112,31 @@ test "a line is finished with the band that replaces its first one" (seed: Int) 
   expect rig.finish().missing == [Missing { column: 12, letter: 'Q' }]
   expect rig.printer.paper == ["AAAAAAAAAAZZ"]
   expect rig.driver.status(rig.printer.now) == :ready(2)
+}
+
+test "no run of band changes and faults gets a wrong letter struck" (turns: Turns, seed: Int) {
+  machine = machine_with(6, 2)
+  var rig = Rig {
+    driver: Driver(machine, [Spare.first.band(), Spare.second.band()]),
+    printer: Printer(machine, Spare.first.band(), Motion { seed }),
+  }
+
+  var lines = 1
+  rig.driver.load("DECAFB")
+  for turn in turns {
+    if turn.spare is some(spare) { rig.printer.change_band(spare.band()) }
+    if turn.fault is some(fault) { rig.printer.inject(fault) }
+    for _ in 0..turn.marks {
+      report = rig.step() else continue
+      expect report.missing.is_empty()
+      lines += 1
+      rig.driver.load("DECAFB")
+    }
+  }
+
+  rig.printer.change_band(Spare.second.band())
+  expect rig.finish().missing.is_empty()
+  expect rig.printer.paper == List<Text>.filled(lines, "DECAFB")
 }
 
 test "a band with the right id and the wrong length never prints, even after the right one" {

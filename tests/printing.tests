@@ -1,6 +1,6 @@
 import ../band { Band }
 import ../bandprinter { Driver, DuplicateBand, Missing }
-import ../machine { Machine, Pitch }
+import ../machine { Machine, Pitch, PowerLimit, Span }
 import ../simulator { Motion, Printer }
 import ../src/samples { machine_with }
 import ./rig { Rig, letters }
@@ -48,6 +48,32 @@ test "any page comes out right, on any machine and at any speed" (
   expect rig.printer.peak_load <= limit
   expect rig.printer.worst_feed_delay == 0s
   expect rig.driver.doubtful_strikes(rig.printer.now) == 0
+}
+
+test "a line comes out right with each limit at either end" {
+  // The shortest gaps that the timer can aim by, and the longest that a machine may have.
+  (shortest_gap, longest_gap) = each((100us, 100us), (100us, 199us), (501ms, 1s), (1s, 1s))
+  gap = each(shortest_gap, longest_gap)
+  pause = Span(each(1us, min(gap * 100, 1s)))
+  machine = Machine {
+    flight_times: List.filled_by(
+      6,
+      column => Span(if column % 2 == 0 { 1us } else { min(gap * 10, 1s) }),
+    ),
+    rebound_time: pause,
+    power_limit: each(PowerLimit(1), PowerLimit(65535)),
+    slug_pitch: each(Pitch(1), Pitch(255)),
+    column_pitch: each(Pitch(1), Pitch(255)),
+    shortest_gap,
+    longest_gap,
+  }
+
+  motion = Motion { gap, flutter: 0.0, jitter: 0us }
+  var rig = Rig(machine, motion, Band(255, "A".repeat(20) + "B"), feed_time: pause)
+  lines: List<Text> = ["BBBBBB", "AAAAAA", "", "AB BAB"]
+  for line in lines { expect rig.print(line).missing.is_empty() }
+  expect rig.printer.paper == lines and rig.printer.worst_feed_delay == 0s
+  expect rig.driver.late_orders() == 0 and rig.driver.doubtful_strikes(rig.printer.now) == 0
 }
 
 test "a line that lines up with the band all at once is held to the power limit" {
