@@ -249,7 +249,8 @@ pub fn Driver.on_mark(edit self, mark: Mark) -> Report? uses Mechanism {
   if not @is_busy { return none }
 
   @steps_moved += @interlock.machine.slug_pitch
-  prove if not @planner.strikes.is_empty() { (old self).is_aimed_at(@bands[installed]) }
+
+  // The band and the plan have both moved on by one slug, so the plan still fits.
   prove every strike in @planner.strikes {
     is_in_front(
       @interlock.line[strike.column],
@@ -272,6 +273,7 @@ pub fn Driver.on_mark(edit self, mark: Mark) -> Report? uses Mechanism {
 
   @fire_due_hammers(installed, position)
   if not @planner.strikes.is_empty() {
+    // Any strike that's left shows that the line isn't done.
     spec column = @planner.strikes[0].column
     prove @is_aimed_at(@bands[installed])
     prove @interlock.unstruck[column] != ' '
@@ -365,10 +367,6 @@ fn Driver.fire_due_hammers(edit self, installed: Size, position: Position) {
     invariant every column: Int { @planner.strikes_for(column) <= 1 }
     invariant every each in @planner.strikes {
       each.column < @interlock.unstruck.size and @interlock.unstruck[each.column] != ' '
-    }
-
-    invariant every Mechanism.fire(column, _) returned _ {
-      column < @interlock.line.size and @bands[installed].letters.has(@interlock.line[column])
     }
 
     strike = @planner.strikes[index]

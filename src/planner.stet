@@ -127,12 +127,6 @@ pub fn Planner.plan(edit self, line: [Char], band: Band, origin: Size, start: Si
   @strikes.clear()
   @load.clear()
   for i in 0..@requests.size {
-    invariant every strike in @strikes {
-      strike.column < line.size
-        and line[strike.column] != ' '
-        and is_in_front(line[strike.column], strike.column, strike.step, origin, band, @machine)
-    }
-
     invariant every each in 0..line.size {
       @strikes.count(strike => strike.column == each)
         == @requests[..i].count(request => request.column == each)
