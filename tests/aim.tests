@@ -124,8 +124,10 @@ test "a hammer that's in flight when the marks stop is in doubt, even before ano
   expect rig.driver.doubtful_strikes(rig.printer.now + 561us) == 1
 
   rig.printer.inject(:missed)
-  rig.run(100)
-  expect rig.doubtful_strikes() == 1
+  for _ in 0..100 {
+    rig.run(1)
+    expect rig.doubtful_strikes() == 1
+  }
 }
 
 test "a band that drifts by up to half a microsecond a mark prints without a pause" (
