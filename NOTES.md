@@ -23,7 +23,7 @@ SPEC.md describes no particular printer, so these are decided here.
 ## Rules that must always hold
 1. Every character that the band has is struck exactly once, in its own column, and nothing else
    is struck. A strike that a jolt spoils after it was ordered is counted as doubtful.
-2. Every character that the band lacks is reported.
+2. Every character that the band lacks is reported, and is never fired.
 3. No more hammers are in flight at once than the power limit allows.
 4. After a missed timing mark, nothing fires until the band's position is known again.
 5. A band is never mistaken for another.

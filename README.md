@@ -47,6 +47,7 @@ fn main() {
 | `on_mark(mark)` | Orders the hammers that are due, and returns a report when the line is done. Pass it every mark, even between lines. |
 | `status(now)` | Says which band is ready, or why none is. A line waits for as long as none is, so show this to the operator. |
 | `late_orders()` | Counts the orders that reached the hardware too late to fire. |
+| `doubtful_strikes(now)` | Counts the letters that a jolt or a missed mark may have spoiled after their hammers were ordered. When it rises, have the operator check the last two lines. |
 
 demo/main.stet prints a short report through a missed mark. Build it with
 `stet build demo/main.stet -o tmp/demo`, and run `tmp/demo`.
@@ -54,8 +55,22 @@ demo/main.stet prints a short report through a missed mark. Build it with
 To drive other hardware, implement the two operations of `Mechanism` in machine.stet. At each mark,
 the driver only orders what has to fire before the next one is overdue, so your host has as little
 as `longest_gap` less the real gap to respond: 28 µs above. A slower host needs a longer
-`longest_gap`. The aim also assumes that the band's speed changes smoothly, since it's averaged over
-16 marks. src/label.stet describes how the marks spell a band's id.
+`longest_gap`. src/label.stet describes how the marks spell a band's id.
+
+## How smoothly the band has to run
+The driver aims by the mean of the last 16 gaps between marks, and compares each new gap with that.
+On the demo's machine, a gap may differ from it by 9 µs, or 1.7%, counting the sensor's jitter. That
+allows a sudden step of that size, or a drift of about 1 µs a mark. Slower hammers or a longer
+`longest_gap` allow less. Beyond it, the status is `unsteady`, and nothing fires until 16 gaps in a
+row have been even.
+
+Hammers that were ordered before a jolt showed in the marks can't be called back, and can clip a
+letter or strike the wrong one. The driver checks where each one landed, and counts it in
+`doubtful_strikes` if that may be more than a tenth of a slug off center.
+
+If a band that runs evenly keeps showing as `unsteady`, set the machine's `sensor_jitter`, which is
+1 µs by default. It stays `unsteady` if that jitter alone could put the aim a twentieth of a slug
+out.
 
 ## Speed
 bench/main.stet prints random 132-column lines, a quarter blank, on a band with eight sets of 48
@@ -68,29 +83,49 @@ letters. A revolution takes 204 ms, and a paper feed 14 ms. Over 500,000 lines, 
 | 8 | 996 | 0.23 | 0.39 |
 | 16 | 1,447 | 0.13 | 0.26 |
 
-The driver itself takes about 17 µs of processor time for a line. Its planner is greedy, so when
+The driver itself takes 12 to 20 µs of processor time for a line. Its planner is greedy, so when
 power is short a plan may not be the shortest possible.
 
 ## What's proved
-These are about the orders that the driver gives, and take the machine's measurements as true.
+These are about the orders that the driver gives and the marks that it's passed. They take the
+machine's measurements and the bands' letters as true.
 - No more hammers are ever in flight at once than the power limit allows.
-- No column is fired twice in a line, and a blank one is never fired.
+- No column is fired twice in a line, and a blank one is never fired. Nor is a letter that the
+  identified band lacks.
 - When a line is reported as done, each of its characters was either fired exactly once or reported
   as missing, and one is only reported if the identified band lacks it.
-- After a mark that's late or early, nothing fires until 21 marks have come in an unbroken run,
-  which is the length of the band's label. No hammer is ever set to fire after the next mark would
-  be overdue.
-- The paper is fed once for each line, and not before every hammer has cleared. No hammer is set to
-  fire before the last feed ends.
+- The index has exactly the slugs that carry each letter. Each hammer is timed to land as one of its
+  letter's slugs is in front of its column, if the band keeps the mean speed of its last 16 gaps.
+- Nothing is printed unless the marks have spelled the identified band's label twice, its own length
+  apart, with none late or early in between. Since then, they haven't stopped for more than twice
+  the longest gap.
+- The band's position is counted from a whole label, and no mark has been late or early since that
+  began. No hammer is ever set to fire after the next mark would be overdue.
+- The paper is fed once for each line, and not before every hammer has cleared. The feed is ordered
+  at the same mark as the line's last hammer, and waits only for the hammers to clear and for the
+  feed before. No hammer is set to fire before the last feed ends.
+
+A driver that never fired would keep all of those. They also stop at the sensor: they don't say that
+its marks are true, or that the real band keeps its speed.
+
+## What's checked as it runs
+- Each gap is checked for a change of speed, and each strike for where it landed, as described
+  above. Those two checks are tested, and not proved.
+- Numbers outside a `Machine`'s limits are caught by a panic where it's built.
 
 ## What's only tested
-The simulator works out separately which letter each hammer hits. It panics if one is off center, or
-if any rule of the printer is broken. Tests run the driver on it with generated lines, machines and
-speeds, with missed, doubled and misread marks, and with late orders and band changes. They cover:
-- that the right letter is in front of the hammer when it lands
-- that the right band is identified, and that firing only resumes at the right position
-- that lines do finish, and within one revolution when there's power to spare
-- that the paper moves as soon as the last hammer clears
+The simulator works out separately which letter each hammer hits. It panics if one is off center by
+more than an eighth of a slug, or if any rule of the printer is broken. Tests run the driver on it
+with generated lines, machines and speeds, with missed, doubled and misread marks, and with late
+orders, jolts and band changes. They cover:
+- that the right letter is really in front of the hammer when it lands, and that any which a change
+  of speed spoils is counted as doubtful
+- that misread marks, a burst of bad ones or a change of band don't get one band taken for another
+- that a band does get identified and lines do finish, within one revolution when there's power to
+  spare
+- the table's lines a minute, to within 1%, and its worst cases, over 5,000 lines at each limit
+- lines at the corners of the limits on bands, pitches, power and times
 
-Numbers outside a `Machine`'s limits are caught at run time, by a panic where it's built. It isn't
-proved that the driver never panics.
+It isn't proved that the driver never panics. Its memory is only measured by hand: the
+script test/rarest_letter.stet, whose plan spans 132 revolutions of the longest band, peaks at under
+14 MB with the simulator.

@@ -42,6 +42,7 @@ fn main() {
   }
 
   Console.print("At most {printer.peak_load} hammers were in flight, of {machine.power_limit}.")
+  Console.print("Strikes in doubt: {driver.doubtful_strikes(printer.now)}")
 }
 
 fn show(at: Duration, text: Str) {
