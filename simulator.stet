@@ -11,6 +11,7 @@ import ./src/spinning_band { SpinningBand }
 pub type Motion = spinning_band.Motion
 pub type SpeedChange = spinning_band.SpeedChange
 pub type Flutter = spinning_band.Flutter
+pub type PartOfSlug = spinning_band.PartOfSlug
 
 // What can go wrong at the sensor. It can miss a mark, misread its width, or report the last one a
 // second time.

@@ -8,14 +8,20 @@ import ../machine { Mark, Span, Timestamp }
 
 pub type Flutter = F64 where 0.0 <= it <= 0.25
 
-// From this mark of the run on, the mean time between two marks is `gap`.
-pub data SpeedChange { mark: Size, gap: Span }
+pub type PartOfSlug = F64 where 0.0 <= it < 1.0
+
+// From this mark of the run on, or from a part of a slug `past` it, the mean time between two marks
+// is `gap`.
+pub data SpeedChange { mark: Size, gap: Span, past: PartOfSlug = 0.0 }
+
+// How many slugs the band has moved by then.
+fn SpeedChange.place(self) -> F64 { F64(@mark) + @past }
 
 pub data Motion {
   // The mean time between two marks, until the first of `changes`.
   gap: Span = 532us,
-  // In the order of their marks. They're fixed at the start, since the simulator works out where a
-  // hammer will land as soon as it's ordered.
+  // In the order that they happen. They're fixed at the start, since the simulator works out where
+  // a hammer will land as soon as it's ordered.
   changes: List<SpeedChange> = [],
   // How far the speed swings to either side of its mean, as a fraction of it.
   flutter: Flutter = 0.01,
@@ -23,7 +29,7 @@ pub data Motion {
   jitter: Duration = 1us,
   // Decides the jitter, and where the band starts.
   seed: Int = 0,
-} where jitter >= 0s and every i in 1..changes.size { changes[i - 1].mark <= changes[i].mark }
+} where jitter >= 0s and every i in 1..changes.size { changes[i - 1].place() <= changes[i].place() }
 
 // The speed swings up and down once in this many slugs.
 const flutter_length = 1000.0
@@ -69,7 +75,7 @@ pub fn timing_track(band: Band) -> List<Bool> {
 // Moves the band on by one slug.
 pub fn SpinningBand.next_mark(edit self) -> Mark {
   @marks_passed += 1
-  micros = @micros_to_move(@marks_passed).round().to_int() else panic("the time overflowed")
+  micros = @micros_to_move(F64(@marks_passed)).round().to_int() else panic("the time overflowed")
   jitter = @rng.between(-@motion.jitter.micros(), @motion.jitter.micros())
   Mark { at: (micros + jitter) * 1us, is_wide: @is_wide[@slug_at_sensor()] }
 }
@@ -85,25 +91,33 @@ pub fn SpinningBand.letter_at(self, slugs_from_sensor: F64, at: Timestamp) -> (C
   (@letters[(@first_slug + nearest).floor_mod(@letters.size)], (place - place.round()).abs())
 }
 
-fn SpinningBand.micros_to_move(self, slugs: Int) -> F64 {
-  var time = @motion.gap * slugs, gap: Duration = @motion.gap
+fn SpinningBand.micros_to_move(self, slugs: F64) -> F64 {
+  first_gap = F64(@motion.gap.micros())
+  var time = first_gap * slugs, gap = first_gap
   for change in @motion.changes {
-    if change.mark >= slugs { break }
-    time += (change.gap - gap) * (slugs - change.mark)
-    gap = change.gap
+    if change.place() >= slugs { break }
+    next_gap = F64(change.gap.micros())
+    time += (next_gap - gap) * (slugs - change.place())
+    gap = next_gap
   }
 
-  sway = @motion.flutter * flutter_length / tau * (tau * F64(slugs) / flutter_length).sin()
-  F64(time.micros()) + F64(@motion.gap.micros()) * sway
+  sway = @motion.flutter * flutter_length / tau * (tau * slugs / flutter_length).sin()
+  time + first_gap * sway
 }
 
-// Inverts micros_to_move, for a time from the latest mark on. The speed is even between two marks.
+// Inverts micros_to_move, for a time from the latest mark on. The speed is even from each mark or
+// change to the next.
 fn SpinningBand.slugs_moved(self, micros: F64) -> F64 {
-  var slugs = @marks_passed, from = @micros_to_move(slugs), to = @micros_to_move(slugs + 1)
-  while to < micros {
-    slugs += 1
-    from = replace(edit to, @micros_to_move(slugs + 1))
+  var from = F64(@marks_passed)
+  while @micros_to_move(from + 1.0) < micros { from += 1.0 }
+
+  var to = from + 1.0
+  for change in @motion.changes {
+    place = change.place()
+    if not (from < place < to) { continue }
+    if @micros_to_move(place) <= micros { from = place } else { to = place }
   }
 
-  F64(slugs) + (micros - from) / (to - from)
+  start = @micros_to_move(from)
+  from + (to - from) * (micros - start) / (@micros_to_move(to) - start)
 }
