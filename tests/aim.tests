@@ -116,6 +116,21 @@ test "however the speed changes, no letter is spoiled without being counted" (mo
   if not was_unsteady { expect misprinted == 0 and rig.printer.clipped_letters == 0 }
 }
 
+test "a letter that's clipped by a stumble between two marks is counted" {
+  var clipped = 0
+  for mark in first_change..first_change + 50 {
+    changes = [SpeedChange { mark, gap: 848us }, SpeedChange { mark, gap: 532us, past: 0.4 }]
+    var rig = busy_rig(slow_host_machine(), Motion { changes, flutter: 0.0 })
+    rig.printer.allows_clipping = true
+    for _ in 0..mark { rig.step_printing() }
+    rig.wind_down()
+    expect rig.printer.clipped_letters <= rig.doubtful_strikes()
+    clipped += rig.printer.clipped_letters
+  }
+
+  expect clipped > 0
+}
+
 test "a hammer that's in flight when the marks stop is in doubt, even before another comes" {
   var rig = Rig(machine_with(24, 8))
   rig.driver.load("A")
