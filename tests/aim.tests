@@ -2,7 +2,7 @@
 // at a letter that's more than an eighth of a slug off center.
 
 import ../machine { Machine, Span }
-import ../simulator { Motion, SpeedChange }
+import ../simulator { Motion, PartOfSlug, SpeedChange }
 import ../src/samples { machine_with }
 import ./rig { Rig }
 
@@ -17,6 +17,12 @@ type Micros = Int where 507 <= it <= 848
 type Marks = Int where 1 <= it <= 40
 type Move = hold(Marks) | jump(Micros) | ramp(Drift, Marks)
 type Moves = List<Move> where it.size <= 10
+type Twentieths = Int where 1 <= it <= 15
+type Swerve = Int where 0 <= it <= 170
+type Stumble = List<Stretch> where it.size <= 6
+
+// For this many twentieths of a slug, the band's gap is this many microseconds off its usual one.
+data Stretch { twentieths: Twentieths, swerve: Swerve }
 
 fn slow_host_machine() -> Machine { Machine { ..machine_with(24, 8), longest_gap: 850us } }
 
@@ -129,6 +135,28 @@ test "a letter that's clipped by a stumble between two marks is counted" {
   }
 
   expect clipped > 0
+}
+
+test "wherever a stumble starts and ends, no letter is spoiled without being counted" (
+  stumble: Stumble,
+  is_slower: Bool,
+  seed: Int,
+) {
+  for mark in first_change..first_change + 10 {
+    var changes = List<SpeedChange>(), place = mark * 20
+    for stretch in stumble + [Stretch { twentieths: 1, swerve: 0 }] {
+      gap = Span(678us + stretch.swerve * if is_slower { 1us } else { -1us })
+      changes.push(SpeedChange { mark: place / 20, gap, past: PartOfSlug(F64(place % 20) / 20.0) })
+      place += stretch.twentieths
+    }
+
+    // With one hammer at a time, a letter that's doubted can seldom hide another that isn't.
+    machine = Machine { ..slow_host_machine(), power_limit: 1 }
+    var rig = busy_rig(machine, Motion { gap: 678us, changes, flutter: 0.0, seed })
+    rig.printer.allows_clipping = true
+    for _ in 0..place / 20 + 10 { rig.step_printing() }
+    expect rig.printer.clipped_letters <= rig.doubtful_strikes()
+  }
 }
 
 test "a hammer that's in flight when the marks stop is in doubt, even before another comes" {
