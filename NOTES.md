@@ -15,8 +15,9 @@ SPEC.md describes no particular printer, so these are decided here.
   of a slug if the band went on at the speed of its latest gap. Otherwise nothing fires, until 16
   gaps in a row have been that even.
 - **What of a hammer that's already ordered when the band jolts?** It can't be called back, so no
-  driver can keep rule 1 for it. It's counted in `doubtful_strikes` if it may have landed more than
-  a tenth of a slug off center, or if a mark is missed before it's checked. It isn't struck again.
+  driver can keep rule 1 for it. It's counted in `doubtful_strikes` if the band was more than a
+  tenth of a slug from the aim at the mark before its strike or the one after, or if a mark is
+  missed before it's checked. It isn't struck again.
 - **What do the timing marks look like?** There's one for each letter on the band, narrow or wide,
   and a run of them spells the band's number once in each revolution.
 

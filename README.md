@@ -65,8 +65,9 @@ allows a sudden step of that size, or a drift of about 1 µs a mark. Slower hamm
 row have been even.
 
 Hammers that were ordered before a jolt showed in the marks can't be called back, and can clip a
-letter or strike the wrong one. The driver checks where each one landed, and counts it in
-`doubtful_strikes` if that may be more than a tenth of a slug off center.
+letter or strike the wrong one. The driver checks the marks on either side of each strike, and
+counts it in `doubtful_strikes` if the band was more than a tenth of a slug out at either. It can't
+see a band that loses time and wins it back between the same two marks.
 
 If a band that runs evenly keeps showing as `unsteady`, set the machine's `sensor_jitter`, which is
 1 µs by default. It stays `unsteady` if that jitter alone could put the aim a twentieth of a slug

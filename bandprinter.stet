@@ -377,7 +377,7 @@ fn Driver.fire_due_hammers(edit self, installed: Size, position: Position) {
     at = strikes_at - @interlock.machine.flight_times[strike.column]
     if at > deadline { continue }
 
-    if @interlock.fire(strike.column, at) { @landings.add(strikes_at, steps) }
+    if @interlock.fire(strike.column, at) { @landings.add(strikes_at, steps, position.mean_gap()) }
     @planner.remove(index)
     prove @planner.strikes_for(strike.column) == 0
   }

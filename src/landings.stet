@@ -8,8 +8,9 @@ import ../machine { Machine, Pitch, Span, Timestamp }
 // an eighth.
 const true_parts_of_slug = 10
 
-// `steps` is how far past the latest mark the band should be when the hammer strikes.
-data Landing { at: Timestamp, steps: Int }
+// `steps` is how far past the latest mark the band should be when the hammer strikes, and `gap` is
+// the time between marks that it was aimed by.
+data Landing { at: Timestamp, steps: Int, gap: Duration }
 
 pub type Landings {
   slug_pitch: Pitch,
@@ -26,12 +27,13 @@ pub fn Landings.new(machine: Machine) -> Landings {
 pub fn Landings.unchecked(self) -> Size { @awaited.size }
 
 // Notes a hammer that strikes at `at`, and is aimed this many steps past the latest mark.
-pub fn Landings.add(edit self, at: Timestamp, steps: Int) { @awaited.push(Landing { at, steps }) }
+pub fn Landings.add(edit self, at: Timestamp, steps: Int, gap: Duration) {
+  @awaited.push(Landing { at, steps, gap })
+}
 
-// Checks the hammers that struck between two marks, which are one slug apart.
+// Checks the hammers that struck between two marks, which are one slug apart. Nothing shows when in
+// between the band gained or lost time, so a strike is only true if the aim was good at both.
 pub fn Landings.check(edit self, previous: Timestamp, latest: Timestamp) {
-  gap = (latest - previous).micros()
-  allowed = (gap - @sensor_jitter.micros() * true_parts_of_slug) * @slug_pitch
   for index in reverse 0..@awaited.size {
     landing = @awaited[index]
     if landing.at > latest {
@@ -39,9 +41,10 @@ pub fn Landings.check(edit self, previous: Timestamp, latest: Timestamp) {
       continue
     }
 
-    // The strike was this much early or late, times slug_pitch.
-    error = (landing.at - previous).micros() * @slug_pitch - gap * landing.steps
-    if error.abs() * true_parts_of_slug > allowed { @doubtful += 1 }
+    // By the aim, the first of the two marks was due at this time.
+    due = landing.at - landing.gap * landing.steps / @slug_pitch
+    error = max((previous - due).abs(), (latest - landing.gap - due).abs())
+    if (error + @sensor_jitter) * true_parts_of_slug > landing.gap { @doubtful += 1 }
     _ = @awaited.swap_remove(index)
   }
 }

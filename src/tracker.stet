@@ -25,6 +25,8 @@ pub data Position {
   is_steady: Bool,
 }
 
+pub fn Position.mean_gap(self) -> Duration { @recent_time / speed_gaps }
+
 // How long after the mark the band will have moved this many steps.
 pub fn Position.time_to_move(self, steps: Int, machine: Machine) -> Duration {
   @recent_time * steps / (speed_gaps * machine.slug_pitch)
