@@ -223,6 +223,20 @@ test "a noisy sensor prints without a pause once the machine declares its jitter
   expect rig.doubtful_strikes() == 0
 }
 
+test "a change of speed isn't taken for jitter, gap after gap" {
+  machine = Machine { ..machine_with(24, 8), sensor_jitter: 12us }
+  for mark in first_change..first_change + 50 {
+    var rig = busy_rig(machine, motion_with(532us, mark, [557us], jitter: 0us))
+    rig.printer.allows_clipping = true
+    for _ in 0..=mark { rig.step_printing() }
+
+    // At the next mark the band is 50 microseconds behind, and jitter can only explain 24.
+    rig.printer.allows_clipping = false
+    rig.step_printing()
+    expect rig.driver.status(rig.printer.now) == :unsteady(1)
+  }
+}
+
 test "nothing fires if a flight is too long for the sensor to aim" {
   machine = Machine { ..machine_with(24, 8), flight_times: List.filled(24, Span(1s)) }
   var rig = busy_rig(machine, Motion { flutter: 0.0 })
