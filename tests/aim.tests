@@ -17,6 +17,7 @@ type Micros = Int where 507 <= it <= 848
 type Marks = Int where 1 <= it <= 40
 type Move = hold(Marks) | jump(Micros) | ramp(Drift, Marks)
 type Moves = List<Move> where it.size <= 10
+type Jitter = Int where 0 <= it <= 20
 type Twentieths = Int where 1 <= it <= 15
 type Swerve = Int where 0 <= it <= 170
 type Stumble = List<Stretch> where it.size <= 6
@@ -234,6 +235,29 @@ test "a change of speed isn't taken for jitter, gap after gap" {
     rig.printer.allows_clipping = false
     rig.step_printing()
     expect rig.driver.status(rig.printer.now) == :unsteady(1)
+  }
+}
+
+test "whatever the sensor's noise, no clipped letter is ordered once a jolt stands out from it" (
+  jitter: Jitter,
+  to_spare: Jitter,
+  seed: Int,
+) {
+  declared = (jitter + to_spare).clamp(1, 20) * 1us
+  machine = Machine { ..slow_host_machine(), sensor_jitter: Span(declared) }
+  for step in -60..=60 by 3 {
+    changes = [SpeedChange { mark: first_change, gap: Span(678us + step * 1us) }]
+    motion = Motion { gap: 678us, changes, flutter: 0.0, jitter: jitter * 1us, seed }
+    var rig = busy_rig(machine, motion)
+    for marks in 1 - first_change..20 {
+      // Noise at a run's two ends can hide some of the time that the band has gained or lost, and
+      // the driver has to allow for more. This gives it until there's twice as much as both.
+      gained = max(marks, 0) * step.abs() * 1us
+      rig.printer.allows_clipping = gained < 4 * (jitter * 1us + declared)
+      rig.step_printing()
+    }
+
+    expect rig.printer.clipped_letters <= rig.doubtful_strikes()
   }
 }
 
