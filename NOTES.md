@@ -12,8 +12,9 @@ SPEC.md describes no particular printer, so these are decided here.
   more than a single missed or false one. A band is known only by its label and its length, so one
   that has both of another's, with different letters, can't be told from it.
 - **How smooth must the band's speed be?** Smooth enough that the aim would be good to a twentieth
-  of a slug if the band went on at the speed of its latest gap. Otherwise nothing fires, until 16
-  gaps in a row have been that even.
+  of a slug if the band went on at the speed of its latest gap, or of any run of up to eight of its
+  latest gaps, after allowing for the sensor's jitter. Otherwise nothing fires, until 16 gaps in a
+  row have been that even.
 - **What of a hammer that's already ordered when the band jolts?** It can't be called back, so no
   driver can keep rule 1 for it. It's counted in `doubtful_strikes` if the band was more than a
   tenth of a slug from the aim at the mark before its strike or the one after, or if a mark is

@@ -58,11 +58,11 @@ as `longest_gap` less the real gap to respond: 28 µs above. A slower host needs
 `longest_gap`. src/label.stet describes how the marks spell a band's id.
 
 ## How smoothly the band has to run
-The driver aims by the mean of the last 16 gaps between marks, and compares each new gap with that.
-On the demo's machine, a gap may differ from it by 9 µs, or 1.7%, counting the sensor's jitter. That
-allows a sudden step of that size, or a drift of about 1 µs a mark. Slower hammers or a longer
-`longest_gap` allow less. Beyond it, the status is `unsteady`, and nothing fires until 16 gaps in a
-row have been even.
+The driver aims by the mean of the last 16 gaps between marks. At each mark it compares that with
+the latest gap, and with the mean of the latest two, and so on up to eight. On the demo's machine,
+one gap may differ from it by 9 µs, or 1.7%, counting the sensor's jitter. That allows a sudden step
+of that size, or a drift of about 1 µs a mark. Slower hammers or a longer `longest_gap` allow less.
+Beyond it, the status is `unsteady`, and nothing fires until 16 gaps in a row have been even.
 
 Hammers that were ordered before a jolt showed in the marks can't be called back, and can clip a
 letter or strike the wrong one. The driver checks the marks on either side of each strike, and
@@ -70,7 +70,8 @@ counts it in `doubtful_strikes` if the band was more than a tenth of a slug out 
 see a band that loses time and wins it back between the same two marks.
 
 If a band that runs evenly keeps showing as `unsteady`, set the machine's `sensor_jitter`, which is
-1 µs by default. It stays `unsteady` if that jitter alone could put the aim a twentieth of a slug
+1 µs by default. Declare no more than the sensor has, since a jolt takes longer to stand out from
+more noise. The status stays `unsteady` if that jitter alone could put the aim a twentieth of a slug
 out.
 
 ## Speed

@@ -8,6 +8,10 @@ import ../machine { Machine, Mark, Span, Timestamp }
 // longer, so they have all been seen by the time that the position is known.
 const speed_gaps = 16
 
+// A change of speed is looked for in runs of up to this many of the latest gaps. It adds up along a
+// run, and jitter doesn't. A longer run would mostly be compared with itself.
+const longest_run = speed_gaps / 2
+
 // The band is steady while the aim is good to a twentieth of a slug. A letter is clipped at an
 // eighth, which leaves room for a speed that goes on changing during a flight.
 const steady_parts_of_slug = 20
@@ -171,9 +175,7 @@ pub fn Tracker.observe(edit self, mark: Mark) -> Position? {
 
   recent_time = mark.at - @recent_marks[@unbroken_marks % speed_gaps]
   if @marks_to_settle > 0 { @marks_to_settle -= 1 }
-  if @unbroken_marks >= speed_gaps
-      and @last_mark_at is some(last)
-      and not @is_even(mark.at - last, recent_time) {
+  if @unbroken_marks >= speed_gaps and not @is_even(mark.at, recent_time) {
     @marks_to_settle = speed_gaps
   }
 
@@ -224,19 +226,24 @@ pub fn Tracker.observe(edit self, mark: Mark) -> Position? {
 }
 
 // The driver aims by the mean of the recent gaps. This says whether that aim would be good enough,
-// even for the slowest hammer, if the band went on at the speed of its latest gap.
-fn Tracker.is_even(self, gap: Duration, recent_time: Duration) -> Bool {
+// even for the slowest hammer, if the band went on at the speed of any run of gaps that ends `at`.
+fn Tracker.is_even(self, at: Timestamp, recent_time: Duration) -> Bool {
   jitter = @sensor_jitter.micros()
   recent = recent_time.micros()
+  for gaps in 1..=longest_run {
+    run = (at - @recent_marks[(@unbroken_marks - gaps) % speed_gaps]).micros()
 
-  // How far off the recent time could be for that speed. Jitter at a gap's two ends can explain
-  // some of the difference, but it also blurs the recent time itself.
-  difference = (gap.micros() * speed_gaps - recent).abs()
-  drift = max(difference - 2 * jitter * speed_gaps, 0) + 2 * jitter
+    // How far off the recent time could be for that speed, times `gaps`. Jitter at the run's two
+    // ends can explain some of the difference, but it also blurs the recent time itself.
+    difference = (run * speed_gaps - recent * gaps).abs()
+    drift = max(difference - 2 * jitter * speed_gaps, 0) + 2 * jitter * gaps
 
-  // The aim is off by jitter + drift * lead_time / recent, and a slug takes recent / speed_gaps.
-  (jitter * recent + drift * @lead_time.micros()) * speed_gaps * steady_parts_of_slug
-    <= recent * recent
+    // The aim is off by jitter + drift * lead_time / recent, and a slug takes recent / speed_gaps.
+    error = jitter * recent * gaps + drift * @lead_time.micros()
+    if error * speed_gaps * steady_parts_of_slug > recent * recent * gaps { return false }
+  }
+
+  true
 }
 
 // A late mark means that one was missed, and an early one that the sensor saw one that isn't there.

@@ -201,6 +201,12 @@ test "the sample machine allows a gap to be 9 microseconds off the recent mean" 
   var rig = busy_rig(machine_with(24, 8), motion_with(532us, first_change, [532us + step], 0us))
   for _ in 0..=first_change { rig.step_printing() }
   expect rig.driver.status(rig.printer.now) == if is_steady { :ready(1) } else { :unsteady(1) }
+
+  // The longer runs allow the same step.
+  for _ in 0..15 {
+    rig.step_printing()
+    expect rig.driver.status(rig.printer.now) == if is_steady { :ready(1) } else { :unsteady(1) }
+  }
 }
 
 test "nothing fires on a band that never settles" {
