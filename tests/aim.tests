@@ -217,6 +217,20 @@ test "nothing fires on a band that never settles" {
   expect rig.printer.peak_load == 0 and rig.driver.status(rig.printer.now) == :unsteady(1)
 }
 
+test "a missed mark doesn't make a band that never settles look steady" {
+  gaps = List.filled_by(400, i => if i / 26 % 2 == 0 { 508us } else { 557us })
+  motion = Motion { ..motion_with(532us, 0, gaps), seed: each(0..4) }
+  for marks_before in first_change..first_change + 100 {
+    var rig = busy_rig(machine_with(24, 8), motion)
+    for _ in 0..marks_before { rig.step_printing() }
+    expect rig.printer.peak_load == 0
+
+    rig.printer.inject(:missed)
+    for _ in 0..100 { rig.step_printing() }
+    expect rig.printer.peak_load == 0
+  }
+}
+
 test "a noisy sensor prints without a pause once the machine declares its jitter" (seed: Int) {
   machine = Machine { ..machine_with(24, 8), sensor_jitter: 12us }
   var rig = busy_rig(machine, Motion { flutter: 0.0, jitter: 12us, seed })
