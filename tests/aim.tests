@@ -2,7 +2,7 @@
 // at a letter that's more than an eighth of a slug off center.
 
 import ../machine { Machine, Span }
-import ../simulator { Motion, PartOfSlug, SpeedChange }
+import ../simulator { Fault, Motion, PartOfSlug, SpeedChange }
 import ../src/samples { machine_with }
 import ./rig { Rig }
 
@@ -21,6 +21,10 @@ type Jitter = Int where 0 <= it <= 20
 type Twentieths = Int where 1 <= it <= 15
 type Swerve = Int where 0 <= it <= 170
 type Stumble = List<Stretch> where it.size <= 6
+type Glitches = List<Glitch> where it.size <= 20
+
+// The sensor goes wrong, and then the band runs on for twice this many marks.
+data Glitch { fault: Fault, marks: Marks }
 
 // For this many twentieths of a slug, the band's gap is this many microseconds off its usual one.
 data Stretch { twentieths: Twentieths, swerve: Swerve }
@@ -228,6 +232,29 @@ test "a missed mark doesn't make a band that never settles look steady" {
     rig.printer.inject(:missed)
     for _ in 0..100 { rig.step_printing() }
     expect rig.printer.peak_load == 0
+  }
+}
+
+test "no run of sensor faults gets a band that never settles called ready" (
+  glitches: Glitches,
+  seed: Int,
+) {
+  // The mean takes 13 gaps to catch up with each surge, so the next always comes too soon.
+  for period in 1..=28 by 3 {
+    changes = List.filled_by(2000 / period, i => SpeedChange {
+      mark: i * period,
+      gap: if i % 2 == 0 { 508us } else { 557us },
+    })
+
+    var rig = busy_rig(machine_with(24, 8), Motion { changes, flutter: 0.0, seed })
+    rig.run(first_change)
+    for glitch in glitches {
+      rig.printer.inject(glitch.fault)
+      for _ in 0..2 * glitch.marks {
+        rig.run(1)
+        expect rig.driver.status(rig.printer.now) is :searching | :unsteady(1)
+      }
+    }
   }
 }
 
