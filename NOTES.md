@@ -14,7 +14,8 @@ SPEC.md describes no particular printer, so these are decided here.
 - **How smooth must the band's speed be?** Smooth enough that the aim would be good to a twentieth
   of a slug if the band went on at the speed of its latest gap, or of any run of up to eight of its
   latest gaps, after allowing for the sensor's jitter. Otherwise nothing fires, until 16 gaps in a
-  row have been that even.
+  row have been that even. The first 16 after a missed or false mark have no mean to be compared
+  with, so they don't count as even or uneven.
 - **What of a hammer that's already ordered when the band jolts?** It can't be called back, so no
   driver can keep rule 1 for it. It's counted in `doubtful_strikes` if the band was more than a
   tenth of a slug from the aim at the mark before its strike or the one after, or if a mark is

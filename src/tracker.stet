@@ -25,7 +25,7 @@ pub data Position {
   at: Timestamp,
   // How long the band took to move its last `speed_gaps` slugs.
   recent_time: Duration,
-  // Whether its speed was even enough, over all of those, to aim by.
+  // Whether its speed has been even enough to aim by.
   is_steady: Bool,
 }
 
@@ -55,7 +55,7 @@ pub type Tracker {
   pub readonly unbroken_marks: Size = 0,
   widths: u64 = 0,
   recent_marks: [Timestamp; speed_gaps] = [0s; speed_gaps],
-  // How many more marks it takes for the latest uneven gap to leave `recent_marks`.
+  // How many more even gaps in a row it takes to make up for the latest uneven one.
   marks_to_settle: Size = 0,
   since_label: Count? = none,
   // The count from one label to the next. It outlasts a single missed mark, so that one label is
@@ -174,9 +174,13 @@ pub fn Tracker.observe(edit self, mark: Mark) -> Position? {
   }
 
   recent_time = mark.at - @recent_marks[@unbroken_marks % speed_gaps]
-  if @marks_to_settle > 0 { @marks_to_settle -= 1 }
-  if @unbroken_marks >= speed_gaps and not @is_even(mark.at, recent_time) {
+  if @unbroken_marks < speed_gaps {
+    // There's no mean to compare this gap with, so it can't show that the band has settled.
+    if @marks_to_settle > 0 { @marks_to_settle = speed_gaps }
+  } else if not @is_even(mark.at, recent_time) {
     @marks_to_settle = speed_gaps
+  } else if @marks_to_settle > 0 {
+    @marks_to_settle -= 1
   }
 
   @recent_marks[@unbroken_marks % speed_gaps] = mark.at
