@@ -1,3 +1,4 @@
+import random
 import ../band { Band }
 import ../bandprinter { Driver, DuplicateBand, Missing }
 import ../machine { Machine, Pitch, PowerLimit, Span }
@@ -95,6 +96,46 @@ test "with power to spare, a line takes at most one revolution" (line: Line, see
   // Besides the revolution, there's one flight, a rebound, a feed and two steps of rounding.
   revolution = 532us * letters.char_count()
   expect rig.printer.paper_rests_at - start <= revolution + 1350us + 800us + 14ms + 266us
+}
+
+// Prints full lines on a band with one of each letter, where one that's let past costs a
+// revolution.
+fn expect_one_revolution(flight: Span, slug_pitch: Pitch, gap: Span, jitter: Span, seed: Int) {
+  machine = Machine {
+    flight_times: List.filled(132, flight),
+    rebound_time: 800us,
+    power_limit: 132,
+    slug_pitch,
+    column_pitch: 101,
+    shortest_gap: Span(gap - 2 * jitter),
+    longest_gap: Span(gap + 2 * jitter),
+    sensor_jitter: jitter,
+  }
+
+  band = Band(1, "ABCDEFGHIJKLMNOPQRSTUVWXYZ")
+  var rig = Rig(machine, Motion { gap, flutter: 0.0, jitter, seed }, band), rng = random.new(seed)
+  _ = rig.print("A")
+  for _ in 0..20 {
+    var line = ""
+    for _ in 0..132 { line.push_char(band.letters[rng.below(band.slug_count)]) }
+    start = rig.printer.paper_rests_at
+    _ = rig.print(line)
+    expect rig.printer.paper.last() == line
+
+    // Besides the revolution, there's a rebound, a feed, and two flights and two gaps to get going.
+    expect rig.printer.paper_rests_at - start
+      <= gap * band.slug_count + 800us + 14ms + 2 * (flight + gap)
+  }
+}
+
+test "a first hammer that comes due just before the paper rests doesn't cost a revolution" {
+  expect_one_revolution(
+    flight: 150us,
+    slug_pitch: 179,
+    gap: 1440us,
+    jitter: 15us,
+    seed: each(0..20),
+  )
 }
 
 test "blank lines are fed back to back" {
