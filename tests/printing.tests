@@ -12,6 +12,8 @@ type Page = List<Line> where it.size <= 4
 type Few = u16 where 1 <= it <= 5
 type SmallPitch = Pitch where it <= 8
 type Gap = Int where 515 <= it <= 550
+type Flight = Int where 1 <= it <= 1500
+type AnyGap = Int where 500 <= it <= 4000
 
 test "a line is printed, and what the band lacks is reported" {
   var rig = Rig(machine_with(24, 3))
@@ -136,6 +138,18 @@ test "a first hammer that comes due just before the paper rests doesn't cost a r
     jitter: 15us,
     seed: each(0..20),
   )
+}
+
+test "with power to spare, a full line takes one revolution on any machine" (
+  flight: Flight,
+  slug_pitch: Pitch,
+  gap: AnyGap,
+  seed: Int,
+) {
+  // The second is nearly as noisy a sensor as the driver can aim by.
+  for jitter in [1, gap / 40] {
+    expect_one_revolution(Span(flight * 1us), slug_pitch, Span(gap * 1us), Span(jitter * 1us), seed)
+  }
 }
 
 test "blank lines are fed back to back" {
