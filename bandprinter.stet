@@ -377,6 +377,13 @@ fn Driver.fire_due_hammers(edit self, installed: Size, position: Position) {
     at = strikes_at - @interlock.machine.flight_times[strike.column]
     if at > deadline { continue }
 
+    if at < @interlock.paper_rests_at {
+      // The band is a little ahead of the plan. Starting again costs about a gap, and leaving this
+      // column until the others are done could cost a revolution.
+      @planner.clear()
+      return
+    }
+
     if @interlock.fire(strike.column, at) { @landings.add(strikes_at, steps, position.mean_gap()) }
     @planner.remove(index)
     prove @planner.strikes_for(strike.column) == 0
