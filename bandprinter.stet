@@ -80,6 +80,11 @@ pub type Driver {
     strike.column < @interlock.unstruck.size and @interlock.unstruck[strike.column] != ' '
   }
 
+  // No other call moves the printer, so on_mark's claims cover all that the driver does to it.
+  claim every pub method except [on_mark] {
+    Mechanism.fire never called and Mechanism.advance_paper never called
+  }
+
 // Says that each planned strike will find its column's letter in front of it.
 spec fn Driver.is_aimed_at(self, band: Band) -> Bool {
   every strike in @planner.strikes {
@@ -147,7 +152,7 @@ pub fn Driver.late_orders(self) -> Size { @interlock.late_orders }
 pub fn Driver.load(edit self, line: Str) fails LoadError {
   claim fails == (old @is_busy or line.trim_end().char_count() > @interlock.machine.columns())
   claim if succeeds {
-    @interlock.line == line.trim_end().char_list() and @interlock.fired.size == 0
+    @is_busy and @interlock.line == line.trim_end().char_list() and @interlock.fired.size == 0
   }
 
   claim if fails { identical(self, old self) }
@@ -229,8 +234,11 @@ pub fn Driver.on_mark(edit self, mark: Mark) -> Report? uses Mechanism {
     }
   }
 
+  claim before Interlock.finish_line(_, now) { now == mark.at }
   claim Mechanism.advance_paper.calls.size == Int(result is not none)
-  claim (result is not none) == (old @is_busy and not @is_busy)
+
+  // Only a loaded line is reported, and then it's done with.
+  claim if result is none { @is_busy == old @is_busy } else { old @is_busy and not @is_busy }
 
   if @tracker.last_mark_at is some(previous) and @tracker.is_on_time(mark.at) {
     @landings.check(previous, mark.at)

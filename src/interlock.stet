@@ -127,6 +127,8 @@ pub fn Interlock.finish_line(edit self, now: Timestamp) -> List<Missing> {
     every flight in old @flights { at >= flight.strikes_at + old @machine.rebound_time }
   }
 
+  claim before Mechanism.advance_paper(at) { at >= old @paper_rests_at }
+
   // It waits for nothing but the last hammer and the feed before.
   claim before Mechanism.advance_paper(at) {
     at == now or at == old @paper_rests_at or at == old @last_strike_at + old @machine.rebound_time
