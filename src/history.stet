@@ -10,6 +10,13 @@ pub spec fn has_label(marks: [Mark], end: Int, id: u8) -> Bool {
     and every age in 0..label.size { marks[end - 1 - age].is_wide == label.is_wide(id, age) }
 }
 
+// Says that no label of any id has its end in `from..to`.
+pub spec fn has_no_label(marks: [Mark], from: Int, to: Int) -> Bool {
+  every end in from..to {
+    every id: u8 { not has_label(marks, end, id) }
+  }
+}
+
 // Says that each gap between the marks in `from..to` is from `shortest` to `longest`.
 pub spec fn has_gaps(
   marks: [Mark],

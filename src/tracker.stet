@@ -1,6 +1,6 @@
 // Follows the timing marks, to learn which band is installed, where it is and how fast it's moving.
 
-import ./history { has_gaps, has_label, has_no_stop }
+import ./history { has_gaps, has_label, has_no_label, has_no_stop }
 import ./label
 import ../machine { Machine, Mark, Span, Timestamp }
 
@@ -80,6 +80,7 @@ pub type Tracker {
   claim if @since_label is some(count) { @unbroken_marks >= label.size + count.marks }
   claim if @since_label is some(count) {
     has_label(@marks, @marks.size - count.marks, count.band_id)
+      and has_no_label(@marks, @marks.size - count.marks + 1, @marks.size + 1)
   }
   claim if @revolution is some(count) {
     @shows_revolution(count.band_id, count.marks, @measured_at.marks)
@@ -90,19 +91,22 @@ pub type Tracker {
 
 pub spec data Tally { marks: Int }
 
-// Says that a label of this id ended `slug` marks ago, and that every mark from its first to the
-// latest came on time.
+// Says that the latest label had this id and ended `slug` marks ago, and that every mark from its
+// first to the latest came on time.
 pub spec fn Tracker.shows_position(self, id: u8, slug: Int) -> Bool {
   end = @marks.size - slug
   has_label(@marks, end, id)
+    and has_no_label(@marks, end + 1, @marks.size + 1)
     and has_gaps(@marks, end - label.size, @marks.size, @shortest_gap, @longest_gap)
 }
 
 // Says that a label of this id ended at `end`, and another `slug_count` marks before that, with
-// every mark on time. Nor have the marks since stopped for long enough to change the band.
+// none in between and every mark on time. Nor have the marks since stopped for long enough to
+// change the band.
 pub spec fn Tracker.shows_revolution(self, id: u8, slug_count: Int, end: Int) -> Bool {
   has_label(@marks, end, id)
     and has_label(@marks, end - slug_count, id)
+    and has_no_label(@marks, end - slug_count + 1, end)
     and has_gaps(@marks, end - slug_count - label.size, end, @shortest_gap, @longest_gap)
     and has_no_stop(@marks, end - 1, @longest_gap * 2)
 }
