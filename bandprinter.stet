@@ -14,6 +14,9 @@ import ./src/landings { Landings }
 import ./src/planner { Planner, is_in_front }
 import ./src/tracker { Position, Tracker }
 
+// No other call moves the printer, so on_mark's claims cover all that the driver does to it.
+claim never uses Mechanism except [Driver.on_mark]
+
 pub type Missing = interlock.Missing
 
 // How a line came out. Every character of it that isn't in `missing` or a space was struck.
@@ -78,11 +81,6 @@ pub type Driver {
   claim every column: Int { @planner.strikes_for(column) <= 1 }
   claim every strike in @planner.strikes {
     strike.column < @interlock.unstruck.size and @interlock.unstruck[strike.column] != ' '
-  }
-
-  // No other call moves the printer, so on_mark's claims cover all that the driver does to it.
-  claim every pub method except [on_mark] {
-    Mechanism.fire never called and Mechanism.advance_paper never called
   }
 
 // Says that each planned strike will find its column's letter in front of it.
