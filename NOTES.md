@@ -36,9 +36,10 @@ SPEC.md describes no particular printer, so these are decided here.
 
 ## Other rules
 - A band is first identified by two labels a revolution apart, so that its length is checked too.
-  After a single missed or false mark, one whole label is enough. The identification starts again
-  after a silence of more than twice the longest gap, after a second bad mark before that label,
-  and when a label or a burst of other marks is misread.
+  After a single mark that's late or early, one whole label is enough. The identification starts
+  again after a silence of more than twice the longest gap, after a second bad mark before that
+  label, and when a label or a burst of other marks is misread. A false mark in the middle of a gap
+  counts as two, since the true one after it is early too.
 - A line that's interrupted resumes with the columns that are left. If the band was changed, those
   are printed or reported by the new one.
 - Nothing is printed, not even a blank line, while the band is unknown, has the wrong length or is

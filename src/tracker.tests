@@ -4,6 +4,8 @@ import ./spinning_band { Motion, SpinningBand }
 
 const slug_count = 48
 
+type InGap = Int where 0 <= it <= 532
+
 fn spinning(id: u8, seed: Int, slugs: Size = slug_count) -> SpinningBand {
   SpinningBand(Band(id, "A".repeat(slugs)), Motion { seed })
 }
@@ -71,6 +73,25 @@ test "the band is measured again after two missed marks, in a row or not" {
 
   (position, marks) = tracker.find(edit band)
   expect position.slug == 0 and marks == 2 * slug_count - marks_between - 2
+}
+
+test "a false mark anywhere in a gap never gives a wrong position" (is_wide: Bool, after: InGap) {
+  for false_slug in 0..slug_count {
+    var band = SpinningBand(Band(7, "A".repeat(slug_count)), Motion { flutter: 0.0, jitter: 0us })
+    var tracker = Tracker(machine_with(1, 1))
+    (start, _) = tracker.find(edit band)
+    for _ in 0..false_slug { _ = tracker.observe(band.next_mark()) }
+    _ = tracker.observe(Mark { at: start.at + 532us * false_slug + after * 1us, is_wide })
+
+    (position, marks) = tracker.find(edit band)
+    expect position.slug == 0 and band.slug_at_sensor() == 0 and position.slug_count == slug_count
+
+    // Unless it's close to a true mark, it makes two gaps too short, and so takes two labels.
+    rest = slug_count - false_slug
+    if rest > 21 {
+      expect marks == if 27 < after < 505 { rest + slug_count } else { rest }
+    }
+  }
 }
 
 test "the speed is measured from the marks" {
