@@ -47,7 +47,7 @@ fn main() {
 | `on_mark(mark)` | Orders the hammers that are due, and returns a report when the line is done. Pass it every mark, even between lines. |
 | `status(now)` | Says which band is ready, or why none is. A line waits for as long as none is, so show this to the operator. |
 | `late_orders()` | Counts the orders that reached the hardware too late to fire. |
-| `doubtful_strikes(now)` | Counts the letters that a jolt or a missed mark may have spoiled after their hammers were ordered. When it rises, have the operator check the last two lines. |
+| `doubtful_strikes(now)` | Counts the letters that a jolt or a missed mark may have spoiled after their hammers were ordered. When it rises, have the operator check the last two lines that aren't blank. At the end of a job, keep passing marks until the paper rests, and then read it. |
 
 demo/main.stet prints a short report through a missed mark. Build it with
 `stet build demo/main.stet -o tmp/demo`, and run `tmp/demo`.

@@ -136,7 +136,7 @@ pub fn Driver.status(self, now: Timestamp) -> Status {
 
 // How many hammers may have clipped their letter or struck another, because the band jolted or a
 // mark was missed after they were ordered. Each is counted by the first mark after it lands, which
-// can be after its line's report. If this rises, check the current line and the one before it.
+// can be after its line's report. If this rises, check the last two lines that aren't blank.
 pub fn Driver.doubtful_strikes(self, now: Timestamp) -> Int {
   @landings.doubtful + if @tracker.is_overdue(now) { @landings.unchecked() } else { 0 }
 }

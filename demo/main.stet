@@ -41,6 +41,12 @@ fn main() {
     }
   }
 
+  // The last hammers are only checked by the marks that follow them.
+  while printer.now < printer.paper_rests_at {
+    mark = printer.next_mark()
+    _ = with Mechanism = edit printer { driver.on_mark(mark) }
+  }
+
   Console.print("At most {printer.peak_load} hammers were in flight, of {machine.power_limit}.")
   Console.print("Strikes in doubt: {driver.doubtful_strikes(printer.now)}")
 }
