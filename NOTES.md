@@ -8,9 +8,18 @@ SPEC.md describes no particular printer, so these are decided here.
   that land together.
 - **When is a mark missed?** Once more time has passed since the last one than the machine allows
   between marks. A hammer that's already in flight then can't be called back, and it still lands.
+  So one can be fired after the mark was due and before it's overdue, which is 28 µs on the demo's
+  machine and more for a slow host. To stop sooner, the hardware would have to cancel orders.
+- **Is one label enough after a missed mark?** It's taken to be, which saves a revolution. But if
+  several of its marks are also misread in just the wrong places, it can seem to end on another
+  slug. Wrong letters are then struck until the next label, and aren't counted as doubtful. That
+  takes three misread marks for id 255, two on the very shortest bands, and nine for the demo's.
+  Waiting for two labels would stop it, unless both were forged alike.
 - **When might the band have been changed?** Nothing senses the gate, so whenever the marks show
   more than a single missed or false one. A band is known only by its label and its length, so one
-  that has both of another's, with different letters, can't be told from it.
+  that has both of another's, with different letters, can't be told from it, and prints wrong
+  letters. So does one whose label is damaged so that it always spells another's id. Only a check
+  on the band itself, or more marks in the label, could tell.
 - **How smooth must the band's speed be?** Smooth enough that the aim would be good to a twentieth
   of a slug if the band went on at the speed of its latest gap, or of any run of up to eight of its
   latest gaps, after allowing for the sensor's jitter. Otherwise nothing fires, until 16 gaps in a
@@ -19,7 +28,8 @@ SPEC.md describes no particular printer, so these are decided here.
 - **What of a hammer that's already ordered when the band jolts?** It can't be called back, so no
   driver can keep rule 1 for it. It's counted in `doubtful_strikes` if the band was more than a
   tenth of a slug from the aim at the mark before its strike or the one after, or if a mark is
-  missed before it's checked. It isn't struck again.
+  missed before it's checked. It isn't struck again. The count doesn't say which column it was. A
+  report could, if it waited a few marks for the line's last hammer to land.
 - **What do the timing marks look like?** There's one for each letter on the band, narrow or wide,
   and a run of them spells the band's number once in each revolution.
 
@@ -32,7 +42,8 @@ SPEC.md describes no particular printer, so these are decided here.
 5. A band is never mistaken for another.
 6. The paper moves as soon as a line's last hammer clears, and no sooner. Nothing fires while it
    moves.
-7. A line finishes in few revolutions: within one, unless the power limit gets in the way.
+7. A line finishes in few revolutions: within one and a few marks, unless the power limit, a slow
+   host or a fault gets in the way.
 
 ## Other rules
 - A band is first identified by two labels a revolution apart, so that its length is checked too.
@@ -46,5 +57,6 @@ SPEC.md describes no particular printer, so these are decided here.
   unsteady.
 - Each Unicode character takes one column. A tab or another control character isn't obeyed: it's
   reported as missing, like any character that the band lacks, and its column stays blank.
-- Whitespace at the end of a line is ignored, and doesn't count toward its length.
+- Spaces, tabs, line ends and form feeds at the end of a line are ignored, and don't count toward
+  its length. Any other blank, such as a no-break space, is a character like the rest.
 - A band has from 21 to 65,536 slugs and an id from 0 to 255. No two bands may share an id.

@@ -55,7 +55,8 @@ demo/main.stet prints a short report through a missed mark. Build it with
 To drive other hardware, implement the two operations of `Mechanism` in machine.stet. At each mark,
 the driver only orders what has to fire before the next one is overdue, so your host has as little
 as `longest_gap` less the real gap to respond: 28 µs above. A slower host needs a longer
-`longest_gap`. src/label.stet describes how the marks spell a band's id.
+`longest_gap`. The timer must never go back, so widen one that wraps. src/label.stet describes how
+the marks spell a band's id.
 
 ## How smoothly the band has to run
 The driver aims by the mean of the last 16 gaps between marks. At each mark it compares that with
@@ -85,7 +86,7 @@ letters. A revolution takes 204 ms, and a paper feed 14 ms. Over 500,000 lines, 
 | 8 | 996 | 0.23 | 0.39 |
 | 16 | 1,447 | 0.13 | 0.26 |
 
-The driver itself takes 12 to 20 µs of processor time for a line. Its planner is greedy, so when
+The driver itself takes 15 to 20 µs of processor time for a line. Its planner is greedy, so when
 power is short a plan may not be the shortest possible.
 
 ## What's proved
@@ -99,13 +100,14 @@ machine's measurements and the bands' letters as true.
 - The index has exactly the slugs that carry each letter. Each hammer is timed to land as one of its
   letter's slugs is in front of its column, if the band keeps the mean speed of its last 16 gaps.
 - Nothing is printed unless the marks have spelled the identified band's label twice, its own length
-  apart, with none late or early in between. Since then, they haven't stopped for more than twice
-  the longest gap.
-- The band's position is counted from a whole label, and no mark has been late or early since that
-  began. No hammer is ever set to fire after the next mark would be overdue.
-- The paper is fed once for each line, and not before every hammer has cleared. The feed is ordered
-  at the same mark as the line's last hammer, and waits only for the hammers to clear and for the
-  feed before. No hammer is set to fire before the last feed ends.
+  apart, with no other label and no late or early mark in between. Since then, they haven't stopped
+  for more than twice the longest gap.
+- The band's position is counted from the latest whole label, and no mark has been late or early
+  since that began. No hammer is ever set to fire after the next mark would be overdue.
+- The paper is fed once for each line, and not before every hammer has cleared and the feed before
+  has ended. The feed is ordered at the same mark as the line's last hammer, and waits for nothing
+  else. No hammer is set to fire before the last feed ends.
+- Only `on_mark` fires a hammer or moves the paper.
 
 A driver that never fired would keep all of those. They also stop at the sensor: they don't say that
 its marks are true, or that the real band keeps its speed.
@@ -119,12 +121,14 @@ its marks are true, or that the real band keeps its speed.
 The simulator works out separately which letter each hammer hits. It panics if one is off center by
 more than an eighth of a slug, or if any rule of the printer is broken. Tests run the driver on it
 with generated lines, machines and speeds, with missed, doubled and misread marks, and with late
-orders, jolts and band changes. They cover:
+orders, noisy sensors, jolts at and between marks, and band changes. They cover:
 - that the right letter is really in front of the hammer when it lands, and that any which a change
   of speed spoils is counted as doubtful
-- that misread marks, a burst of bad ones or a change of band don't get one band taken for another
-- that a band does get identified and lines do finish, within one revolution when there's power to
-  spare
+- that firing stops once a jolt stands out from the sensor's noise, and until the band has settled
+- that scattered misread marks, a burst of missed ones or a change of band don't get one band taken
+  for another. Several misread marks in just the wrong places can forge a label, as NOTES.md says.
+- that a band does get identified and lines do finish, within one revolution and a few marks when
+  there's power to spare
 - the table's lines a minute, to within 1%, and its worst cases, over 5,000 lines at each limit
 - lines at the corners of the limits on bands, pitches, power and times
 
