@@ -1,0 +1,115 @@
+// One mark is late or early, and the driver has to find the band's position again. Mark 0 ends a
+// label while the band is ready and printing. Marks are numbered by their slugs from there,
+// counting on through later revolutions.
+
+import ../band { Band }
+import ../bandprinter { Status }
+import ../machine { Machine, Span }
+import ../simulator { Motion, SpeedChange }
+import ../src/samples { machine_with }
+import ./rig { Rig }
+
+// A slow mark takes 565 microseconds to arrive, so it's late though none was lost.
+type Mishap = missed | doubled | slow
+
+data Trouble { mishap: Mishap, bad_mark: Size, misread: List<Int> = [] }
+
+// `statuses` has each mark at which the status changed, and what it changed to.
+data Outcome { paper: List<Text>, statuses: List<(Int, Status)> }
+
+const even_motion = Motion { flutter: 0.0, jitter: 0us }
+
+// Returns a rig whose band has just been identified, one revolution before mark 0.
+fn identified_rig(machine: Machine, band: Band, trouble: Trouble) -> Rig {
+  var rig = Rig(machine, even_motion, band), marks = 0
+  while rig.driver.status(rig.printer.now) == :searching {
+    rig.run(1)
+    marks += 1
+  }
+
+  if trouble.mishap != :slow { return rig }
+
+  // A band's changes of speed are fixed at the start, so this takes a second run.
+  mark = marks + band.slug_count + trouble.bad_mark
+  changes = [SpeedChange { mark: mark - 1, gap: 565us }, SpeedChange { mark, gap: 532us }]
+  rig = Rig(machine, Motion { ..even_motion, changes }, band)
+  rig.run(marks)
+  rig
+}
+
+// Prints copies of a line, starting a revolution before mark 0.
+fn print_through(
+  trouble: Trouble,
+  machine: Machine,
+  band: Band,
+  line: Str,
+  copies: Size,
+) -> Outcome {
+  var rig = identified_rig(machine, band, trouble), statuses = List<(Int, Status)>()
+  for mark in 1 - band.slug_count..100_000 {
+    if mark == trouble.bad_mark and trouble.mishap == :missed {
+      rig.printer.inject(:missed)
+      continue
+    }
+
+    if trouble.misread.has(mark) { rig.printer.inject(:misread) }
+    if not rig.driver.is_busy { rig.driver.load(line) }
+    if rig.step() is some(report) { expect report.missing.is_empty() }
+    if mark == trouble.bad_mark and trouble.mishap == :doubled {
+      rig.printer.inject(:doubled)
+      rig.run(1)
+    }
+
+    status = rig.driver.status(rig.printer.now)
+    if status != (statuses.last()?.1 else :ready(band.id)) { statuses.push((mark, status)) }
+    if rig.printer.paper.size == copies { return Outcome { paper: rig.printer.paper, statuses } }
+  }
+
+  panic("the lines were never finished")
+}
+
+// Returns the mark at which the band was ready again. The status has to have been `searching` from
+// the late or early mark until then, and `ready` at every other mark.
+fn Outcome.ready_at(self, trouble: Trouble, id: u8) -> Int {
+  noticed_at = trouble.bad_mark + Int(trouble.mishap == :missed)
+  ready_at = @statuses[1].0
+  expect @statuses == [(noticed_at, :searching), (ready_at, :ready(id))]
+  ready_at
+}
+
+// Prints 30 claims on the README's machine and letters, and expects them all to come out right.
+// Returns the mark at which the band was ready again.
+fn print_claims(id: u8, mishap: Mishap, bad_mark: Size, misread: [Int] = []) -> Int {
+  machine = Machine { ..machine_with(132, 8), flight_times: List.filled(132, Span(1200us)) }
+  band = Band(id, "ABCDEFGHIJKLMNOPQRSTUVWXYZ0123456789.,-/$*&#%@'+".repeat(8))
+  line = "CLAIM 4471 PAID $1,250.00"
+  trouble = Trouble { mishap, bad_mark, misread }
+  outcome = print_through(trouble, machine, band, line, 30)
+  expect outcome.paper == List<Text>.filled(30, line)
+  outcome.ready_at(trouble, id)
+}
+
+test "a label that seems to end two slugs early after a missed mark counts for nothing" {
+  expect print_claims(255, :missed, 100, misread: [363, 364, 366]) == 1152
+}
+
+test "a late mark doesn't excuse a count that's one too many" {
+  expect print_claims(0, :missed, 100, misread: [366, 368, 369, 370, 386]) == 1152
+}
+
+test "an early mark doesn't excuse a count that's one too few" {
+  expect print_claims(255, :doubled, 100, misread: [363, 364, 366]) == 1152
+}
+
+test "after a label in the middle of the band, the next two identify it" {
+  misread = [181, 182, 183, 186, 188, 189, 191, 194, 196, 198, 200]
+  expect print_claims(48, :missed, 100, misread) == 768
+}
+
+test "with nothing else wrong, printing resumes at the next label" {
+  expect print_claims(255, each(Mishap.all), 100) == 384
+}
+
+test "if the missed mark is in a label, printing resumes at the one after" {
+  expect print_claims(255, :missed, 370) == 768
+}
