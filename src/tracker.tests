@@ -1,10 +1,11 @@
 import ../band { Band }
 import ./samples { machine_with }
-import ./spinning_band { Motion, SpinningBand }
+import ./spinning_band { Motion, SpinningBand, timing_track }
 
 const slug_count = 48
 
 type InGap = Int where 0 <= it <= 532
+type ShortLength = Int where 21 <= it <= 64
 
 fn spinning(id: u8, seed: Int, slugs: Size = slug_count) -> SpinningBand {
   SpinningBand(Band(id, "A".repeat(slugs)), Motion { seed })
@@ -17,6 +18,28 @@ fn Tracker.find(edit self, edit band: SpinningBand) -> (Position, Int) {
   }
 
   panic("the position was never found")
+}
+
+// Passes on a mark that comes this long after the last.
+fn Tracker.observe_after(edit self, gap: Duration, is_wide: Bool = false) -> Position? {
+  @observe(Mark { at: (@last_mark_at else 0s) + gap, is_wide })
+}
+
+// Passes on this many marks, all on time, which end with a label and are otherwise narrow. Says
+// whether the position is known at the last. It mustn't be known before.
+fn Tracker.is_found_by_label(edit self, id: u8, marks: Int) -> Bool {
+  track = timing_track(Band(id, "A".repeat(marks)))
+  for is_wide in track[1..] { expect @observe_after(532us, is_wide) is none }
+  @observe_after(532us, track[0]) is not none
+}
+
+// A tracker that has identified a band, and followed it to this slug.
+fn tracker_at(slug: Int, id: u8, slugs: Int) -> Tracker {
+  var tracker = Tracker(machine_with(1, 1))
+  expect not tracker.is_found_by_label(id, slugs)
+  expect tracker.is_found_by_label(id, slugs)
+  for passed in 1..=slug { expect tracker.observe_after(532us)?.slug == passed }
+  tracker
 }
 
 test "a band is identified by two labels, and followed from then on" (id: u8, seed: Int) {
@@ -41,6 +64,55 @@ test "after a missed mark, the position is unknown until a whole label has passe
   rest = slug_count - missed_slug
   expect position.slug == 0
   expect marks == if rest >= 21 { rest } else { rest + slug_count }
+}
+
+test "after a bad mark, one label is enough where it's expected, and elsewhere it takes two more" (
+  id: u8,
+  slugs: ShortLength,
+  is_late: Bool,
+  last_good: u8,
+) {
+  var lost = tracker_at(last_good % slugs, id, slugs)
+  expect lost.observe_after(if is_late { 561us } else { 504us }) is none
+  counted = last_good % slugs + 1
+
+  var expected = List<Int>()
+  for revolutions in 1..=3 {
+    expected.push(revolutions * slugs)
+    expected.push(revolutions * slugs + if is_late { -1 } else { 1 })
+  }
+
+  for count in counted + 21..=3 * slugs + 2 {
+    var tracker = copy lost
+    expect tracker.is_found_by_label(id, count - counted) == expected.has(count)
+    if not expected.has(count) {
+      expect not tracker.is_found_by_label(id, slugs)
+      expect tracker.is_found_by_label(id, slugs)
+    }
+  }
+}
+
+test "after a bad mark, another band's label is the first of the two that identify it" {
+  var tracker = tracker_at(0, 7, slug_count)
+  _ = tracker.observe_after(each(504us, 561us))
+  expect not tracker.is_found_by_label(8, each(21..=slug_count))
+  expect tracker.is_found_by_label(8, 60)
+}
+
+test "a label where it's expected isn't enough once another band's has come" {
+  var tracker = tracker_at(0, 7, slug_count)
+  _ = tracker.observe_after(each(504us, 561us))
+  expect not tracker.is_found_by_label(8, 21)
+  expect not tracker.is_found_by_label(7, slug_count - 22)
+  expect tracker.is_found_by_label(7, slug_count)
+}
+
+test "each bad mark is judged by its own count, from the label that ended the one before" {
+  var tracker = tracker_at(0, 7, slug_count)
+  for (gap, extra_marks) in [(1064us, -1), (1064us, -1), (1us, 1), (1us, 1), (1us, 1), (565us, 0)] {
+    expect tracker.observe_after(gap) is none
+    expect tracker.is_found_by_label(7, slug_count + extra_marks - 1)
+  }
 }
 
 test "a gap is accepted right up to the machine's limits, and no further" {

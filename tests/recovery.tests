@@ -6,7 +6,9 @@ import ../band { Band }
 import ../bandprinter { Status }
 import ../machine { Machine, Span }
 import ../simulator { Motion, SpeedChange }
+import ../src/label
 import ../src/samples { machine_with }
+import ../src/spinning_band { timing_track }
 import ./rig { Rig }
 
 // A slow mark takes 565 microseconds to arrive, so it's late though none was lost.
@@ -17,6 +19,9 @@ data Trouble { mishap: Mishap, bad_mark: Size, misread: List<Int> = [] }
 // `statuses` has each mark at which the status changed, and what it changed to.
 data Outcome { paper: List<Text>, statuses: List<(Int, Status)> }
 
+type ShortLength = Int where 21 <= it <= 48
+
+const alphabet = "ABCDEFGHIJKLMNOPQRSTUVWXYZ0123456789.,-/$*&#%@'+"
 const even_motion = Motion { flutter: 0.0, jitter: 0us }
 
 // Returns a rig whose band has just been identified, one revolution before mark 0.
@@ -81,7 +86,7 @@ fn Outcome.ready_at(self, trouble: Trouble, id: u8) -> Int {
 // Returns the mark at which the band was ready again.
 fn print_claims(id: u8, mishap: Mishap, bad_mark: Size, misread: [Int] = []) -> Int {
   machine = Machine { ..machine_with(132, 8), flight_times: List.filled(132, Span(1200us)) }
-  band = Band(id, "ABCDEFGHIJKLMNOPQRSTUVWXYZ0123456789.,-/$*&#%@'+".repeat(8))
+  band = Band(id, alphabet.repeat(8))
   line = "CLAIM 4471 PAID $1,250.00"
   trouble = Trouble { mishap, bad_mark, misread }
   outcome = print_through(trouble, machine, band, line, 30)
@@ -112,4 +117,54 @@ test "with nothing else wrong, printing resumes at the next label" {
 
 test "if the missed mark is in a label, printing resumes at the one after" {
   expect print_claims(255, :missed, 370) == 768
+}
+
+// The marks that have to be misread for the band's label to seem to end at mark `end`.
+fn forgery(band: Band, end: Int) -> List<Int> {
+  track = timing_track(band)
+  var misread = List<Int>()
+  for mark in end + 1 - label.size..=end {
+    is_wide = track[(mark - end).floor_mod(track.size)]
+    if track[mark.floor_mod(track.size)] != is_wide { misread.push(mark) }
+  }
+
+  misread
+}
+
+test "wherever else a label is forged after a bad mark, every line comes out right" (
+  id: u8,
+  slug_count: ShortLength,
+  mishap: Mishap,
+  bad_slug: u8,
+) {
+  band = Band(id, alphabet[..slug_count])
+  bad_mark = 1 + bad_slug % slug_count
+
+  // A label that ends at this slug is where it's expected, so no driver could tell it's forged.
+  blind_spot = if mishap == :missed { 1 } else { slug_count - 1 }
+  for end in bad_mark + label.size..=bad_mark + label.size + slug_count {
+    if end % slug_count == blind_spot { continue }
+    trouble = Trouble { mishap, bad_mark, misread: forgery(band, end) }
+    outcome = print_through(trouble, machine_with(4, 4), band, "PAID", 5)
+    expect outcome.paper == List<Text>.filled(5, "PAID")
+    expect outcome.statuses.last()?.1 == :ready(id)
+    expect outcome.statuses.all(((mark, status)) => status != :ready(id) or mark % slug_count == 0)
+  }
+}
+
+test "a bad mark anywhere, with nothing else wrong, only costs the wait for a whole label" (
+  id: u8,
+  slug_count: ShortLength,
+  mishap: Mishap,
+) {
+  band = Band(id, alphabet[..slug_count])
+  for bad_mark in 1..=slug_count {
+    trouble = Trouble { mishap, bad_mark }
+    outcome = print_through(trouble, machine_with(4, 4), band, "PAID", 5)
+    expect outcome.paper == List<Text>.filled(5, "PAID")
+
+    // The late or early mark can be the label's first.
+    soonest = bad_mark + Int(mishap == :missed) + label.size - 1
+    expect outcome.ready_at(trouble, id) == soonest.round_up(slug_count)
+  }
 }
