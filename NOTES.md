@@ -1,7 +1,50 @@
 # Notes
 
 ## Open questions
-SPEC.md describes no particular printer, so these are decided here.
+- **What of a paper feed that's already ordered when a mark goes wrong?** It's ordered with the
+  line's last hammer, and like that hammer it can't be called back. So the paper can start to move
+  just after a late or early mark, as rule 6 asks. Rule 4 is taken to mean that no feed is ordered.
+
+## Rules that must always hold
+1. Every character that the band has is struck exactly once, in its own column, and nothing else
+   is struck. A strike that a jolt spoils after it was ordered is counted as doubtful.
+2. Every character that the band lacks is reported, and is never fired.
+3. No more hammers are in flight at once than the power limit allows.
+4. After a late or early mark, nothing fires and the paper isn't fed until the band's label has
+   ended where it's expected, or the band has been identified afresh.
+5. A band is never mistaken for another.
+6. The paper moves as soon as a line's last hammer clears, and no sooner. Nothing fires while it
+   moves.
+7. A line finishes in few revolutions: within one and a few marks, unless the power limit, a slow
+   host or a fault gets in the way.
+8. One missed or doubled mark, with nothing else wrong, only stops the printing until the next whole
+   label has ended.
+
+## Other rules
+- A band is first identified by two labels a revolution apart, so that its length is checked too.
+  The identification starts again after a silence of more than twice the longest gap, and when a
+  label or a burst of other marks is misread with no bad mark since the label before.
+- After a single mark that's late or early, one whole label is enough, if it ends where it's
+  expected. That's where the marks reported since the last whole label ended come to a whole number
+  of revolutions, or to one fewer after a late mark, or one more after an early one. So if a label
+  can't be read, the next will do.
+- If the band's label ends anywhere else, it counts for nothing. The status stays `searching` until
+  two more, a revolution apart, have identified the band afresh.
+- A second bad mark before the label starts the identification again too. A false mark in the middle
+  of a gap counts as two, since the true one after it is early. Another band's label also starts it
+  again, and is the first of the two that identify that band.
+- A line that's interrupted resumes with the columns that are left. If the band was changed, those
+  are printed or reported by the new one.
+- Nothing is printed, not even a blank line, while the band is unknown, has the wrong length or is
+  unsteady.
+- Each Unicode character takes one column. A tab or another control character isn't obeyed: it's
+  reported as missing, like any character that the band lacks, and its column stays blank.
+- Spaces, tabs, line ends and form feeds at the end of a line are ignored, and don't count toward
+  its length. Any other blank, such as a no-break space, is a character like the rest.
+- A band has from 21 to 65,536 slugs and an id from 0 to 255. No two bands may share an id.
+
+### Settled
+SPEC.md describes no particular printer, so these were decided here. The owner has accepted them.
 
 - **What counts as simultaneous?** A hammer counts against the power limit from the moment it's
   fired until it strikes. That limits both the coils that draw current together and the impacts
@@ -10,11 +53,6 @@ SPEC.md describes no particular printer, so these are decided here.
   between marks. A hammer that's already in flight then can't be called back, and it still lands.
   So one can be fired after the mark was due and before it's overdue, which is 28 µs on the demo's
   machine and more for a slow host. To stop sooner, the hardware would have to cancel orders.
-- **Is one label enough after a missed mark?** It's taken to be, which saves a revolution. But if
-  several of its marks are also misread in just the wrong places, it can seem to end on another
-  slug. Wrong letters are then struck until the next label, and aren't counted as doubtful. That
-  takes three misread marks for id 255, two on the very shortest bands, and nine for the demo's.
-  Waiting for two labels would stop it, unless both were forged alike.
 - **When might the band have been changed?** Nothing senses the gate, so whenever the marks show
   more than a single missed or false one. A band is known only by its label and its length, so one
   that has both of another's, with different letters, can't be told from it, and prints wrong
@@ -32,31 +70,3 @@ SPEC.md describes no particular printer, so these are decided here.
   report could, if it waited a few marks for the line's last hammer to land.
 - **What do the timing marks look like?** There's one for each letter on the band, narrow or wide,
   and a run of them spells the band's number once in each revolution.
-
-## Rules that must always hold
-1. Every character that the band has is struck exactly once, in its own column, and nothing else
-   is struck. A strike that a jolt spoils after it was ordered is counted as doubtful.
-2. Every character that the band lacks is reported, and is never fired.
-3. No more hammers are in flight at once than the power limit allows.
-4. After a missed timing mark, nothing fires until the band's position is known again.
-5. A band is never mistaken for another.
-6. The paper moves as soon as a line's last hammer clears, and no sooner. Nothing fires while it
-   moves.
-7. A line finishes in few revolutions: within one and a few marks, unless the power limit, a slow
-   host or a fault gets in the way.
-
-## Other rules
-- A band is first identified by two labels a revolution apart, so that its length is checked too.
-  After a single mark that's late or early, one whole label is enough. The identification starts
-  again after a silence of more than twice the longest gap, after a second bad mark before that
-  label, and when a label or a burst of other marks is misread. A false mark in the middle of a gap
-  counts as two, since the true one after it is early too.
-- A line that's interrupted resumes with the columns that are left. If the band was changed, those
-  are printed or reported by the new one.
-- Nothing is printed, not even a blank line, while the band is unknown, has the wrong length or is
-  unsteady.
-- Each Unicode character takes one column. A tab or another control character isn't obeyed: it's
-  reported as missing, like any character that the band lacks, and its column stays blank.
-- Spaces, tabs, line ends and form feeds at the end of a line are ignored, and don't count toward
-  its length. Any other blank, such as a no-break space, is a character like the rest.
-- A band has from 21 to 65,536 slugs and an id from 0 to 255. No two bands may share an id.

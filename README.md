@@ -58,6 +58,18 @@ as `longest_gap` less the real gap to respond: 28 µs above. A slower host needs
 `longest_gap`. The timer must never go back, so widen one that wraps. src/label.stet describes how
 the marks spell a band's id.
 
+## After a missed mark
+When a mark is late or early, the status is `searching`, and no hammer or feed is ordered. Printing
+resumes at the band's next whole label, if that ends where it's expected: a whole number of
+revolutions after the last, by the marks that the sensor has reported. The count may also be one
+fewer after a late mark, or one more after an early one. If the label ends anywhere else, it counts
+for nothing, and it takes two more, a revolution apart, to identify the band afresh. Either way, the
+line then resumes with the columns that are left.
+
+Misread marks that forge a label just where it's expected, or two labels alike, can't be told from
+true ones. Wrong letters can then be struck while the status is `ready`, and they aren't counted in
+`doubtful_strikes`.
+
 ## How smoothly the band has to run
 The driver aims by the mean of the last 16 gaps between marks. At each mark it compares that with
 the latest gap, and with the mean of the latest two, and so on up to eight. On the demo's machine,
@@ -126,7 +138,10 @@ orders, noisy sensors, jolts at and between marks, and band changes. They cover:
   of speed spoils is counted as doubtful
 - that firing stops once a jolt stands out from the sensor's noise, and until the band has settled
 - that scattered misread marks, a burst of missed ones or a change of band don't get one band taken
-  for another. Several misread marks in just the wrong places can forge a label, as NOTES.md says.
+  for another
+- that a label which is forged after a bad mark spoils no line, unless it ends where it's expected
+- that after one missed or doubled mark, with nothing else wrong, printing resumes at the next whole
+  label
 - that a band does get identified and lines do finish, within one revolution and a few marks when
   there's power to spare
 - the table's lines a minute, to within 1%, and its worst cases, over 5,000 lines at each limit

@@ -44,6 +44,9 @@ pub fn Position.steps_in(self, time: Duration, machine: Machine) -> Int {
 // A band's id, and a number of marks since its label.
 data Count { band_id: u8, marks: Size }
 
+// A mark that was late or early, and how many came between it and the label before.
+data BadMark { is_late: Bool, marks_before: Size }
+
 pub type Tracker {
   pub readonly shortest_gap: Span,
   pub readonly longest_gap: Span,
@@ -58,9 +61,11 @@ pub type Tracker {
   // How many more even gaps in a row it takes to make up for the latest uneven one.
   marks_to_settle: Size = 0,
   since_label: Count? = none,
-  // The count from one label to the next. It outlasts a single missed mark, so that one label is
-  // then enough to find the position again.
+  // The count from one label to the next. It outlasts a single bad mark, so that one label is then
+  // enough to find the position again, if it ends where it's expected.
   revolution: Count? = none,
+  // The first of the unbroken marks, if it ended a count from a label.
+  bad_mark: BadMark? = none,
   // Every mark so far, and how many there were when `revolution` was counted.
   pub readonly marks: ProofOnly<List<Mark>> = proof_only([]),
   pub readonly measured_at: ProofOnly<Tally> = proof_only(Tally { marks: 0 }),
@@ -173,6 +178,8 @@ pub fn Tracker.observe(edit self, mark: Mark) -> Position? {
   if not @is_on_time(mark.at) {
     // A longer silence, or a burst of noise, could hide a change to a band with the same id.
     if @has_stopped(mark.at) or @since_label is none { @revolution = none }
+    is_late = @is_overdue(mark.at)
+    @bad_mark = @since_label.map(count => BadMark { is_late, marks_before: count.marks })
     @unbroken_marks = 0
     @since_label = none
   }
@@ -204,6 +211,12 @@ pub fn Tracker.observe(edit self, mark: Mark) -> Position? {
   }
 
   if @unbroken_marks >= label.size and label.read_id(u32.wrap(@widths)) is some(band_id) {
+    if @is_misplaced_label(band_id) {
+      // Either the label was forged or the count is wrong, so neither can be trusted.
+      @revolution = none
+      return none
+    }
+
     if @since_label?.band_id == band_id {
       @revolution = @since_label
       @measured_at = proof_only(Tally { marks: @marks.size })
@@ -231,6 +244,19 @@ pub fn Tracker.observe(edit self, mark: Mark) -> Position? {
     recent_time,
     is_steady: @marks_to_settle == 0,
   }
+}
+
+// Says whether a label that has just ended is the one that's awaited after a bad mark, but isn't a
+// whole number of revolutions from the last. A late mark may have left the count one short, and an
+// early one may have added one.
+fn Tracker.is_misplaced_label(self, band_id: u8) -> Bool {
+  revolution = @revolution else return false
+  if @since_label is not none or revolution.band_id != band_id { return false }
+
+  bad_mark = @bad_mark else panic("a band's length was kept without a count or a bad mark")
+  count = bad_mark.marks_before + @unbroken_marks
+  corrected = if bad_mark.is_late { count + 1 } else { count - 1 }
+  count % revolution.marks != 0 and corrected % revolution.marks != 0
 }
 
 // The driver aims by the mean of the recent gaps. This says whether that aim would be good enough,
