@@ -200,6 +200,14 @@ pub fn Driver.on_mark(edit self, mark: Mark) -> Report? uses Mechanism {
     }
   }
 
+  // After a late or early mark, it isn't ready until its label has ended where it's expected, or it
+  // has been identified afresh.
+  claim if @status_at_last_mark is :ready(id) {
+    any band in @bands {
+      band.id == id and @tracker.shows_label_in_place(id, band.slug_count)
+    }
+  }
+
   // A letter that the band lacks is never fired.
   claim every Mechanism.fire(column, _) returned _ {
     column < @interlock.line.size and any band in @bands {

@@ -17,6 +17,15 @@ pub spec fn has_no_label(marks: [Mark], from: Int, to: Int) -> Bool {
   }
 }
 
+// A new mark doesn't change which labels ended before it.
+pub proof fn keeps_labels(marks: [Mark], mark: Mark) {
+  claim every end in 0..=marks.size {
+    every id: u8 {
+      has_label(marks + [mark], end, id) == has_label(marks, end, id)
+    }
+  }
+}
+
 // Says that each gap between the marks in `from..to` is from `shortest` to `longest`.
 pub spec fn has_gaps(
   marks: [Mark],

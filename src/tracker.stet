@@ -47,6 +47,14 @@ data Count { band_id: u8, marks: Size }
 // A mark that was late or early, and how many came between it and the label before.
 data BadMark { is_late: Bool, marks_before: Size }
 
+// Says whether the band's label may end with this many more marks, counting the bad one. A late
+// mark may have left the count one short, and an early one may have added one.
+fn BadMark.allows_label(self, marks_since: Size, slug_count: Size) -> Bool {
+  count = @marks_before + marks_since
+  corrected = if @is_late { count + 1 } else { count - 1 }
+  count % slug_count == 0 or corrected % slug_count == 0
+}
+
 pub type Tracker {
   pub readonly shortest_gap: Span,
   pub readonly longest_gap: Span,
@@ -94,6 +102,15 @@ pub type Tracker {
     count.band_id == revolution.band_id and count.marks < revolution.marks
   }
 
+  // A band's length only outlasts its position across one bad mark, and until the next whole label.
+  claim if @revolution is some(revolution) and @since_label is none {
+    @shows_bad_mark(revolution.band_id)
+      and has_no_label(@marks, @marks.size - @unbroken_marks + label.size, @marks.size + 1)
+  }
+  claim if @revolution is some(revolution) and @since_label is not none {
+    @shows_label_in_place(revolution.band_id, revolution.marks)
+  }
+
 pub spec data Tally { marks: Int }
 
 // Says that the latest label had this id and ended `slug` marks ago, and that every mark from its
@@ -114,6 +131,51 @@ pub spec fn Tracker.shows_revolution(self, id: u8, slug_count: Int, end: Int) ->
     and has_no_label(@marks, end - slug_count + 1, end)
     and has_gaps(@marks, end - slug_count - label.size, end, @shortest_gap, @longest_gap)
     and has_no_stop(@marks, end - 1, @longest_gap * 2)
+}
+
+// Where the last label before the latest bad mark ended.
+spec fn Tracker.counted_from(self) -> Int {
+  @marks.size - @unbroken_marks - (@bad_mark?.marks_before else 0)
+}
+
+// Says that the first of the unbroken marks was late or early, and that before it they had all come
+// on time since a whole label of this id began, with no other label.
+spec fn Tracker.shows_bad_mark(self, id: u8) -> Bool {
+  bad = @marks.size - @unbroken_marks
+  from = @counted_from()
+  @bad_mark is some(bad_mark)
+    and @measured_at.marks <= from
+    and 0 < bad < @marks.size
+    and has_label(@marks, from, id)
+    and has_no_label(@marks, from + 1, bad + 1)
+    and has_gaps(@marks, from - label.size, bad, @shortest_gap, @longest_gap)
+    and if bad_mark.is_late {
+      @marks[bad].at - @marks[bad - 1].at > @longest_gap
+    } else {
+      @marks[bad].at - @marks[bad - 1].at < @shortest_gap
+    }
+}
+
+// Says that after the latest bad mark, a label is expected to end at `end`.
+spec fn Tracker.expects_label(self, end: Int, slug_count: Int) -> Bool {
+  count = end - @counted_from()
+  slug_count > 0
+    and @bad_mark is some(bad_mark)
+    and (count % slug_count == 0
+      or (bad_mark.is_late and (count + 1) % slug_count == 0)
+      or (not bad_mark.is_late and (count - 1) % slug_count == 0))
+}
+
+// Says that the latest label either completed the count of a revolution, or was the first whole one
+// after a single bad mark and ended where it was expected.
+pub spec fn Tracker.shows_label_in_place(self, id: u8, slug_count: Int) -> Bool {
+  bad = @marks.size - @unbroken_marks
+  end = @marks.size - @slug()
+  end == @measured_at.marks
+    or (@shows_bad_mark(id)
+      and bad + label.size <= end
+      and has_no_label(@marks, bad + label.size, end)
+      and @expects_label(end, slug_count))
 }
 
 // The slug that's in front of column 0, if the position is known.
@@ -175,6 +237,25 @@ pub fn Tracker.observe(edit self, mark: Mark) -> Position? {
     }
   }
 
+  // One bad mark doesn't lose the band's length, and nor does the wait for a whole label. If that's
+  // the band's own, it gives the position where it's expected, and elsewhere counts for nothing.
+  spec is_on_time = (old self).is_on_time(mark.at)
+  claim if old @since_label is not none and not is_on_time and not (old self).has_stopped(mark.at) {
+    @revolution == old @revolution
+  }
+
+  claim if old @revolution is some(band) and old @since_label is none and is_on_time {
+    if @unbroken_marks < label.size or has_no_label(@marks, @marks.size, @marks.size + 1) {
+      @revolution == band and @since_label is none
+    } else if has_label(@marks, @marks.size, band.band_id) {
+      if @expects_label(@marks.size, band.marks) {
+        result is not none and @revolution == band
+      } else {
+        @revolution is none and @since_label is none
+      }
+    }
+  }
+
   if not @is_on_time(mark.at) {
     // A longer silence, or a burst of noise, could hide a change to a band with the same id.
     if @has_stopped(mark.at) or @since_label is none { @revolution = none }
@@ -197,6 +278,7 @@ pub fn Tracker.observe(edit self, mark: Mark) -> Position? {
   @recent_marks[@unbroken_marks % speed_gaps] = mark.at
   @last_mark_at = mark.at
   @marks = proof_only(@marks + [mark])
+  proof history.keeps_labels(old @marks, mark)
   @unbroken_marks += 1
   @widths = (@widths <<% 1) | u64(mark.is_wide)
   if edit @since_label is some(count) { count.marks += 1 }
@@ -211,16 +293,19 @@ pub fn Tracker.observe(edit self, mark: Mark) -> Position? {
   }
 
   if @unbroken_marks >= label.size and label.read_id(u32.wrap(@widths)) is some(band_id) {
-    if @is_misplaced_label(band_id) {
-      // Either the label was forged or the count is wrong, so neither can be trusted.
-      @revolution = none
-      return none
-    }
-
+    prove has_label(@marks, @marks.size, band_id)
+    prove not has_no_label(@marks, @marks.size, @marks.size + 1)
     if @since_label?.band_id == band_id {
       @revolution = @since_label
       @measured_at = proof_only(Tally { marks: @marks.size })
-    } else if @revolution?.band_id != band_id {
+    } else if @revolution is some(known) and known.band_id == band_id {
+      bad_mark = @bad_mark else panic("a band's length was kept without a count or a bad mark")
+      if not bad_mark.allows_label(@unbroken_marks, known.marks) {
+        // Either the label was forged or the count is wrong, so neither can be trusted.
+        @revolution = none
+        return none
+      }
+    } else {
       @revolution = none
     }
 
@@ -244,19 +329,6 @@ pub fn Tracker.observe(edit self, mark: Mark) -> Position? {
     recent_time,
     is_steady: @marks_to_settle == 0,
   }
-}
-
-// Says whether a label that has just ended is the one that's awaited after a bad mark, but isn't a
-// whole number of revolutions from the last. A late mark may have left the count one short, and an
-// early one may have added one.
-fn Tracker.is_misplaced_label(self, band_id: u8) -> Bool {
-  revolution = @revolution else return false
-  if @since_label is not none or revolution.band_id != band_id { return false }
-
-  bad_mark = @bad_mark else panic("a band's length was kept without a count or a bad mark")
-  count = bad_mark.marks_before + @unbroken_marks
-  corrected = if bad_mark.is_late { count + 1 } else { count - 1 }
-  count % revolution.marks != 0 and corrected % revolution.marks != 0
 }
 
 // The driver aims by the mean of the recent gaps. This says whether that aim would be good enough,
