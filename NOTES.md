@@ -17,8 +17,8 @@
    moves.
 7. A line finishes in few revolutions: within one and a few marks, unless the power limit, a slow
    host or a fault gets in the way.
-8. One missed or doubled mark, with nothing else wrong, only stops the printing until the next whole
-   label has ended.
+8. Once a band is identified, one missed or doubled mark, with nothing else wrong, only stops the
+   printing until the next whole label has ended.
 
 ## Other rules
 - A band is first identified by two labels a revolution apart, so that its length is checked too.
@@ -66,7 +66,9 @@ SPEC.md describes no particular printer, so these were decided here. The owner h
 - **What of a hammer that's already ordered when the band jolts?** It can't be called back, so no
   driver can keep rule 1 for it. It's counted in `doubtful_strikes` if the band was more than a
   tenth of a slug from the aim at the mark before its strike or the one after, or if a mark is
-  missed before it's checked. It isn't struck again. The count doesn't say which column it was. A
-  report could, if it waited a few marks for the line's last hammer to land.
+  missed before it's checked. It isn't struck again. Neither the count nor the line's report says
+  which column it was.
+- **What of time that's lost and won back within one gap?** The marks can't show it, so a letter
+  that it spoils isn't counted as doubtful.
 - **What do the timing marks look like?** There's one for each letter on the band, narrow or wide,
   and a run of them spells the band's number once in each revolution.

@@ -116,10 +116,11 @@ machine's measurements and the bands' letters as true.
   for more than twice the longest gap.
 - The band's position is counted from the latest whole label, and no mark has been late or early
   since that began. No hammer is ever set to fire after the next mark would be overdue.
-- After a late or early mark, no hammer or feed is ordered until the band has been identified
-  afresh, unless that was the only bad mark, and the first whole label since was the band's own and
-  ended where it's expected. There it gives the position at once. Anywhere else, it isn't even
-  counted as the first of two.
+- After a late or early mark, no hammer or feed is ordered until the band's label has ended where
+  it's expected, or the band has been identified afresh. Only the first whole label can be the
+  expected one, and only after a single bad mark.
+- If the position was known before that mark, and the marks didn't stop, the band's label gives it
+  again at once where it's expected. Anywhere else, it isn't even counted as the first of two.
 - The paper is fed once for each line, and not before every hammer has cleared and the feed before
   has ended. The feed is ordered at the same mark as the line's last hammer, and waits for nothing
   else. No hammer is set to fire before the last feed ends.
