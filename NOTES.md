@@ -1,24 +1,35 @@
 # Notes
 
 ## Open questions
-- **What of a paper feed that's already ordered when a mark goes wrong?** It's ordered with the
-  line's last hammer, and like that hammer it can't be called back. So the paper can start to move
-  just after a late or early mark, as rule 6 asks. Rule 4 is taken to mean that no feed is ordered.
+- **When does the feed before a job's first record go?** It's taken to be held with its record, so
+  nothing moves until the second record is accepted or the job ends.
+- **What if a job starts after a line that stayed?** Its first record counts from the line before
+  the paper's as always, so with a space, or a skip to a stop on that line, it's struck over it.
+- **What if a job with no records is ended while the printer is busy?** It's refused as busy, like
+  any other end. Nothing changes either way.
 
 ## Rules that must always hold
+Each record of a job counts as a line, and so does each overprint.
+
 1. Every character that the band has is struck exactly once, in its own column, and nothing else
    is struck. A strike that a jolt spoils after it was ordered is counted as doubtful.
 2. Every character that the band lacks is reported, and is never fired.
 3. No more hammers are in flight at once than the power limit allows.
-4. After a late or early mark, nothing fires and the paper isn't fed until the band's label has
-   ended where it's expected, or the band has been identified afresh.
+4. After a late or early mark, no hammer or feed is ordered until the band's label has ended where
+   it's expected, or the band has been identified afresh.
 5. A band is never mistaken for another.
-6. The paper moves as soon as a line's last hammer clears, and no sooner. Nothing fires while it
-   moves.
+6. Unless a line stays, the paper moves as soon as its last hammer clears. It never moves before
+   every hammer has cleared, and nothing fires while it moves.
 7. A line finishes in few revolutions: within one and a few marks, unless the power limit, a slow
-   host or a fault gets in the way.
+   host or a fault gets in the way. For an overprint, that counts from when the hammers that it
+   needs have cleared.
 8. Once a band is identified, one missed or doubled mark, with nothing else wrong, only stops the
    printing until the next whole label has ended.
+9. Every line is struck wholly on the page and line where the movements put it, and its report says
+   so, however it's interrupted.
+10. No hammer is fired until it has cleared from its own last strike.
+11. A movement is one order to the hardware, with its number of lines. Staying orders none.
+12. Each line gets one report, in order. Every refusal says why, and changes nothing.
 
 ## Other rules
 - A band is first identified by two labels a revolution apart, so that its length is checked too.
@@ -43,6 +54,23 @@
   its length. Any other blank, such as a no-break space, is a character like the rest.
 - A band has from 21 to 65,536 slugs and an id from 0 to 255. No two bands may share an id.
 
+### Forms and jobs
+- A form has 1 to 255 lines, and each of channels 1 to 12 has stops at any of them, or none. Stops
+  may be given in any order, and one that's given twice counts once.
+- Setting a form makes the paper's line page 1, line 1, and moves nothing. So after a line that
+  stayed, the next is still struck over it.
+- A skip always moves, by a whole page if the paper is at the channel's only stop. A channel outside
+  1 to 12 has no stop, so a skip to it is refused. Spacing runs on over the end of a page.
+- An overprint waits for the line before to land, and then each hammer only waits for itself.
+- A blank line has no hammer to wait for, so its feed is ordered at the next mark at the soonest,
+  even if the hammers of a line that stayed have cleared before that.
+- A record's control is its first Unicode character, even if that's a tab or a line end. Small `a`,
+  `b` and `c` aren't skips. The rest is trimmed and measured like a line.
+- A job is open from its first accepted record until its end is accepted. A refused record doesn't
+  open one, or release the record that's held.
+- If there are several reasons to refuse, the first of these is given: a job is open, the printer is
+  busy, the text is too long, the channel has no stop.
+
 ### Settled
 SPEC.md describes no particular printer, so these were decided here. The owner has accepted them.
 
@@ -53,6 +81,8 @@ SPEC.md describes no particular printer, so these were decided here. The owner h
   between marks. A hammer that's already in flight then can't be called back, and it still lands.
   So one can be fired after the mark was due and before it's overdue, which is 28 µs on the demo's
   machine and more for a slow host. To stop sooner, the hardware would have to cancel orders.
+- **What of a paper feed that's already ordered when a mark goes wrong?** It may go ahead. Like a
+  hammer, it can't be called back, so the paper can start to move just after a late or early mark.
 - **When might the band have been changed?** Nothing senses the gate, so whenever the marks show
   more than a single missed or false one. A band is known only by its label and its length, so one
   that has both of another's, with different letters, can't be told from it, and prints wrong
