@@ -170,8 +170,8 @@ pub fn Driver.load(edit self, line: Str) fails LoadError {
 // Call this for every mark, even between lines. Returns a report once the line's last hammer and
 // its paper feed have been ordered, and the next line can then be loaded.
 pub fn Driver.on_mark(edit self, mark: Mark) -> Report? uses Mechanism {
-  claim never uses Mechanism except [Interlock.fire, Interlock.finish_line]
-  claim never uses Mechanism except [Driver.fire_due_hammers, Interlock.finish_line]
+  claim never uses Mechanism except [Interlock.fire, Interlock.feed]
+  claim never uses Mechanism except [Driver.fire_due_hammers, Interlock.feed]
   claim @interlock.line == old @interlock.line and @interlock.machine == old @interlock.machine
 
   // The interlock's claims speak of its records, so those must never be started afresh.
@@ -240,7 +240,7 @@ pub fn Driver.on_mark(edit self, mark: Mark) -> Report? uses Mechanism {
     }
   }
 
-  claim before Interlock.finish_line(_, now) { now == mark.at }
+  claim before Interlock.feed(_, _, now) { now == mark.at }
   claim Mechanism.advance_paper.calls.size == Int(result is not none)
 
   // Only a loaded line is reported, and then it's done with.
@@ -304,7 +304,8 @@ pub fn Driver.on_mark(edit self, mark: Mark) -> Report? uses Mechanism {
   }
 
   @is_busy = false
-  Report { missing: @interlock.finish_line(mark.at) }
+  @interlock.feed(1, mark.at)
+  Report { missing: @interlock.letters_left() }
 }
 
 // Passes a mark to the tracker, and returns the position and which of `bands` is installed. If

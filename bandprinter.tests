@@ -1,4 +1,4 @@
-import ./machine { Span }
+import ./machine { LineCount, Span }
 import ./simulator { Motion, Printer }
 import ./src/samples { machine_with }
 
@@ -68,7 +68,7 @@ type OffsetTimer { offset: Duration }
 OffsetTimer is Mechanism {
   fn fire(self, column: Size, at: Timestamp) -> Bool { Mechanism.fire(column, at - @offset) }
 
-  fn advance_paper(self, at: Timestamp) -> Timestamp {
-    Mechanism.advance_paper(at - @offset) + @offset
+  fn advance_paper(self, lines: LineCount, at: Timestamp) -> Timestamp {
+    Mechanism.advance_paper(lines, at - @offset) + @offset
   }
 }

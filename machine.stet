@@ -18,6 +18,9 @@ pub type Pitch = Int where 1 <= it <= 255
 
 pub type PowerLimit = u16 where it >= 1
 
+// The length of a form, or of one feed of the paper. The longest feed skips a whole form.
+pub type LineCount = Int where 1 <= it <= 255
+
 pub data Machine {
   // For each column, the time from firing its hammer until that strikes.
   flight_times: List<Span>,
@@ -45,7 +48,7 @@ pub port Mechanism {
   // Fires a column's hammer at `at`. If that time has passed, it does nothing and returns false.
   fire(column: Column, at: Timestamp) -> Bool
 
-  // Feeds one line, starting at `at`, or at once if that time has passed. Returns the time by
-  // which the paper will be at rest again.
-  advance_paper(at: Timestamp) -> Timestamp
+  // Feeds this many lines in one movement, starting at `at`, or at once if that time has passed.
+  // Returns the time by which the paper will be at rest again.
+  advance_paper(lines: LineCount, at: Timestamp) -> Timestamp
 }

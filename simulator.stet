@@ -4,7 +4,7 @@
 pub module
 
 import ./band { Band }
-import ./machine { Column, Machine, Mark, Mechanism, Span, Timestamp }
+import ./machine { Column, LineCount, Machine, Mark, Mechanism, Span, Timestamp }
 import ./src/label
 import ./src/spinning_band { SpinningBand }
 
@@ -27,7 +27,9 @@ data Flight { fired_at: Timestamp, strikes_at: Timestamp }
 pub type Printer {
   machine: Machine,
   band: SpinningBand,
+  // A feed takes `feed_time` for its first line, and `slew_time` for each further one.
   feed_time: Span,
+  slew_time: Span,
   // The time of the latest mark.
   pub readonly now: Timestamp = 0s,
   // How long after a mark the driver's orders arrive.
@@ -36,7 +38,7 @@ pub type Printer {
   // counted, and isn't a panic.
   pub allows_clipping: Bool = false,
   pub readonly clipped_letters: Size = 0,
-  // The lines that have been fed out, without their trailing spaces.
+  // The lines that have been fed out, without their trailing spaces. Skipped ones are blank.
   pub readonly paper: List<Text> = [],
   // The most hammers that have been in flight at once.
   pub readonly peak_load: Size = 0,
@@ -61,9 +63,10 @@ pub fn Printer.new(
   band: Band,
   motion: Motion = Motion {},
   feed_time: Span = 14ms,
+  slew_time: Span = 2ms,
 ) -> Printer {
   line = List<Char?>.filled(machine.columns(), none)
-  Printer { machine, band: SpinningBand(band, motion), feed_time, line }
+  Printer { machine, band: SpinningBand(band, motion), feed_time, slew_time, line }
 }
 
 // Makes the next mark go wrong. Several faults go to as many marks in a row.
@@ -126,7 +129,7 @@ pub Printer is Mechanism {
     true
   }
 
-  fn advance_paper(edit self, at: Timestamp) -> Timestamp {
+  fn advance_paper(edit self, lines: LineCount, at: Timestamp) -> Timestamp {
     start = max(at, @now + @latency)
     if start < @paper_rests_at { panic("the paper was advanced while it was still moving") }
     if @flights.map(flight => flight.strikes_at).max() is some(last_strike) {
@@ -138,9 +141,10 @@ pub Printer is Mechanism {
     var text = ""
     for struck in @line { text.push_char(struck else ' ') }
     @paper.push(text.trim_end())
+    @paper.grow_by(lines - 1, "")
     @line.fill(none)
     @flights.clear()
-    @paper_rests_at = start + @feed_time
+    @paper_rests_at = start + @feed_time + @slew_time * (lines - 1)
     @paper_rests_at
   }
 }

@@ -19,9 +19,9 @@ fn Printer.strike(edit self, column: Column, steps: Int) {
   with Mechanism = edit self { expect Mechanism.fire(column, at) }
 }
 
-fn Printer.advance(edit self, delay: Duration) {
+fn Printer.advance(edit self, delay: Duration, lines: LineCount = 1) {
   at = @now + delay
-  with Mechanism = edit self { _ = Mechanism.advance_paper(at) }
+  with Mechanism = edit self { _ = Mechanism.advance_paper(lines, at) }
 }
 
 test "the paper gets the letter that's in front of each hammer" {
@@ -30,6 +30,21 @@ test "the paper gets the letter that's in front of each hammer" {
   printer.strike(2, 10)
   printer.advance(2130us)
   expect printer.paper == ["C E"] and printer.peak_load == 2
+}
+
+test "a feed slews past each line after its first, and leaves those blank" {
+  var printer = printer_at_label()
+  printer.strike(0, 8)
+  printer.advance(2ms, lines: 3)
+  expect printer.paper == ["C", "", ""]
+  expect printer.paper_rests_at == printer.now + 2ms + 18ms
+}
+
+test "the feed time and the slew time can be set" {
+  band = Band(1, "A".repeat(21))
+  var printer = Printer(machine_with(4, 2), band, feed_time: 10ms, slew_time: 3ms)
+  printer.advance(0s, lines: 255)
+  expect printer.paper.size == 255 and printer.paper_rests_at == 772ms
 }
 
 test "an order that arrives after its time is refused" {

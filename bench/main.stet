@@ -5,7 +5,7 @@ import random
 import ../band { Band }
 import ../bandprinter { Driver }
 import ../demo/shop
-import ../machine { Column, Mark, Mechanism, Timestamp }
+import ../machine { Column, LineCount, Mark, Mechanism, Timestamp }
 import ../simulator { Printer }
 import ./pace { feed_time, random_line }
 
@@ -14,7 +14,7 @@ type Idle {}
 
 Idle is Mechanism {
   fn fire(self, _column: Column, _at: Timestamp) -> Bool { true }
-  fn advance_paper(self, at: Timestamp) -> Timestamp { at + feed_time }
+  fn advance_paper(self, _lines: LineCount, at: Timestamp) -> Timestamp { at + feed_time }
 }
 
 fn time_driver(band: Band, line_count: Int) {

@@ -1,7 +1,7 @@
 // The only code that moves the printer. The planner proposes strikes, and this refuses any that
 // would strike a column twice, overload the power supply or hit moving paper.
 
-import ../machine { Column, Machine, Mechanism, Timestamp }
+import ../machine { Column, LineCount, Machine, Mechanism, Timestamp }
 
 // A character that wasn't printed, because the band doesn't have it.
 pub data Missing { column: Column, letter: Char }
@@ -121,16 +121,18 @@ pub fn Interlock.fire(edit self, column: Column, at: Timestamp) -> Bool {
   true
 }
 
-// Advances the paper as soon as the last hammer clears, and returns the letters that are left.
-pub fn Interlock.finish_line(edit self, now: Timestamp) -> List<Missing> {
-  claim before Mechanism.advance_paper(at) {
+// Advances the paper as soon as the last hammer clears.
+pub fn Interlock.feed(edit self, lines: LineCount, now: Timestamp) {
+  claim before Mechanism.advance_paper(_, at) {
     every flight in old @flights { at >= flight.strikes_at + old @machine.rebound_time }
   }
 
-  claim before Mechanism.advance_paper(at) { at >= old @paper_rests_at }
+  claim before Mechanism.advance_paper(ordered, at) {
+    ordered == lines and at >= old @paper_rests_at
+  }
 
   // It waits for nothing but the last hammer and the feed before.
-  claim before Mechanism.advance_paper(at) {
+  claim before Mechanism.advance_paper(_, at) {
     at == now or at == old @paper_rests_at or at == old @last_strike_at + old @machine.rebound_time
   }
 
@@ -138,10 +140,14 @@ pub fn Interlock.finish_line(edit self, now: Timestamp) -> List<Missing> {
   claim last Mechanism.advance_paper returned rests_at and @paper_rests_at == rests_at
   claim @flights == old @flights and @fired == old @fired and @line == old @line
   claim @unstruck == old @unstruck
-  claim lists_letters(result, @unstruck)
 
   clears_at = @last_strike_at + @machine.rebound_time
-  @paper_rests_at = Mechanism.advance_paper(max(now, max(clears_at, @paper_rests_at)))
+  @paper_rests_at = Mechanism.advance_paper(lines, max(now, max(clears_at, @paper_rests_at)))
+}
+
+// Returns the letters of the current line whose hammers haven't been fired.
+pub fn Interlock.letters_left(self) -> List<Missing> {
+  claim lists_letters(result, @unstruck)
 
   var missing = List<Missing>()
   for column, letter in @unstruck {

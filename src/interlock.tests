@@ -4,7 +4,7 @@ type FakeMechanism {}
 
 FakeMechanism is Mechanism {
   fn fire(self, _column: Column, _at: Timestamp) -> Bool { true }
-  fn advance_paper(self, at: Timestamp) -> Timestamp { at + 10ms }
+  fn advance_paper(self, _lines: LineCount, at: Timestamp) -> Timestamp { at + 10ms }
 }
 
 with Mechanism = FakeMechanism {}
@@ -41,7 +41,8 @@ test "an order that came too late uses no power, and leaves its column unstruck"
 test "the paper moves when the slowest hammer clears, and nothing fires until it rests" {
   var interlock = interlock_for("A£ D", 2)
   expect interlock.fire(3, 0us) and interlock.fire(0, 100us)
-  expect interlock.finish_line(0us) == [Missing { column: 1, letter: '£' }]
+  expect interlock.letters_left() == [Missing { column: 1, letter: '£' }]
+  interlock.feed(1, 0us)
   expect Mechanism.advance_paper.calls[0].args.at == 2141us
 
   interlock.start_line("A")
@@ -51,6 +52,12 @@ test "the paper moves when the slowest hammer clears, and nothing fires until it
 
 test "a blank line waits for the feed before it" {
   var interlock = interlock_for("", 1)
-  for _ in 0..2 { _ = interlock.finish_line(1ms) }
+  for _ in 0..2 { interlock.feed(1, 1ms) }
   expect Mechanism.advance_paper.calls.map(call => call.args.at) == [1ms, 11ms]
+}
+
+test "a feed of several lines is one order" {
+  var interlock = interlock_for("", 1)
+  interlock.feed(62, 1ms)
+  expect Mechanism.advance_paper.calls.map(call => Int(call.args.lines)) == [62]
 }
