@@ -22,7 +22,7 @@ const clipping_distance = 0.125
 
 const marks_lost_in_change = 100
 
-data Flight { fired_at: Timestamp, strikes_at: Timestamp }
+data Flight { column: Column, fired_at: Timestamp, strikes_at: Timestamp }
 
 pub type Printer {
   machine: Machine,
@@ -38,7 +38,10 @@ pub type Printer {
   // counted, and isn't a panic.
   pub allows_clipping: Bool = false,
   pub readonly clipped_letters: Size = 0,
-  // The lines that have been fed out, without their trailing spaces. Skipped ones are blank.
+  // With this set, a column may be struck again before the paper moves.
+  pub allows_overprinting: Bool = false,
+  // The lines that have been fed out, without their trailing spaces. Each has the first letter that
+  // was struck in each column, and skipped ones are blank.
   pub readonly paper: List<Text> = [],
   // The most hammers that have been in flight at once.
   pub readonly peak_load: Size = 0,
@@ -48,8 +51,11 @@ pub type Printer {
   pub readonly worst_feed_delay: Duration = 0s,
   // When the latest feed ends.
   pub readonly paper_rests_at: Timestamp = 0s,
-  // What's been struck in each column of the current line.
+  // What was struck first in each column of the current line.
   line: List<Char?>,
+  // The letters that were struck over another, in order, by their row of the paper and column.
+  overprints: Map<(Size, Column), Text> = Map(),
+  // The hammers that were ordered since the last feed, less some that have cleared.
   flights: List<Flight> = [],
   faults: Deque<Fault> = Deque(),
   // How many marks the sensor has reported since it last lost or invented one.
@@ -67,6 +73,18 @@ pub fn Printer.new(
 ) -> Printer {
   line = List<Char?>.filled(machine.columns(), none)
   Printer { machine, band: SpinningBand(band, motion), feed_time, slew_time, line }
+}
+
+// Returns every letter that was struck at one place, in order. `row` is an index of `paper`, or its
+// size for the line that hasn't been fed out yet.
+pub fn Printer.letters_at(self, row: Size, column: Column) -> Text {
+  require row <= @paper.size, column < @line.size
+
+  first = if row == @paper.size { @line[column] } else { @paper[row].chars.get(column) }
+  var letters = ""
+  if first is some(letter) and letter != ' ' { letters.push_char(letter) }
+  if @overprints.get((row, column)) is some(later) { letters.add(later) }
+  letters
 }
 
 // Makes the next mark go wrong. Several faults go to as many marks in a row.
@@ -112,10 +130,17 @@ pub Printer is Mechanism {
 
     if at > @now + @machine.longest_gap { panic("a hammer was set to fire after a mark is due") }
     if at < @paper_rests_at { panic("a hammer was fired at moving paper") }
-    if @line[column] is not none { panic("column {column} was struck twice") }
+    is_overprint = @line[column] is not none
+    if is_overprint and not @allows_overprinting { panic("column {column} was struck twice") }
+
+    rebound = @machine.rebound_time
+    @flights.retain(flight => flight.strikes_at + rebound > @now)
+    if @flights.any(flight => flight.column == column and at < flight.strikes_at + rebound) {
+      panic("the hammer in column {column} was fired before it had cleared")
+    }
 
     strikes_at = at + @machine.flight_times[column]
-    @draw_power(Flight { fired_at: at, strikes_at })
+    @draw_power(Flight { column, fired_at: at, strikes_at })
 
     slugs_from_sensor = F64(column * @machine.column_pitch) / F64(@machine.slug_pitch)
     (letter, off_center) = @band.letter_at(slugs_from_sensor, strikes_at)
@@ -125,7 +150,12 @@ pub Printer is Mechanism {
     }
 
     @worst_aim = max(@worst_aim, off_center)
-    @line[column] = letter
+    if is_overprint {
+      @overprints.get_or_insert((@paper.size, column), "").push_char(letter)
+    } else {
+      @line[column] = letter
+    }
+
     true
   }
 

@@ -62,9 +62,24 @@ test "a clipped letter is counted, if that's allowed" {
   expect printer.clipped_letters == 1
 }
 
+test "an overprint shows its first letter, and all of them can be read" {
+  var printer = printer_at_label()
+  printer.allows_overprinting = true
+  for _ in 0..3 {
+    printer.strike(0, 8)
+    for _ in 0..4 { _ = printer.next_mark() }
+  }
+
+  expect printer.letters_at(0, 0) == "CGK" and printer.letters_at(0, 1) == ""
+  printer.advance(0s, lines: 2)
+  expect printer.paper == ["C", ""] and printer.letters_at(0, 0) == "CGK"
+  expect printer.letters_at(1, 0) == "" and printer.letters_at(2, 0) == ""
+}
+
 table Offense        | complaint: Str {
   off_center         | "clipped"
   struck_twice       | "struck twice"
+  not_cleared        | "fired before it had cleared"
   overload           | "in flight at once"
   early_feed         | "before the hammers had cleared"
   double_feed        | "still moving"
@@ -80,6 +95,12 @@ fn commit(offense: Offense) {
   match offense {
     :off_center => printer.strike(1, 10)
     :struck_twice => printer.strike(0, 12)
+    :not_cleared => {
+      // The hammer has struck by then, and is still on its way back.
+      printer.allows_overprinting = true
+      for _ in 0..3 { _ = printer.next_mark() }
+      printer.strike(0, 8)
+    }
     :overload => {
       printer.strike(1, 9)
       printer.strike(2, 10)
