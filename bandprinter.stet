@@ -329,7 +329,12 @@ fn Driver.plan(edit self, installed: Size, position: Position) {
 
   // A hammer is fired up to a step before the first one that's counted in its flight.
   start = position.steps_in(wait, @interlock.machine) + 1
-  @planner.plan(@interlock.unstruck, @bands[installed], position.slug, start)
+  @planner.plan(@interlock.unstruck, @bands[installed], position.slug, column => {
+    // After a line that stayed, some hammers may need longer to clear.
+    own_wait = @interlock.ready_at(column) - position.at
+    if own_wait <= wait { start } else { position.steps_in(own_wait, @interlock.machine) + 1 }
+  })
+
   @steps_moved = 0
 }
 
@@ -392,7 +397,7 @@ fn Driver.fire_due_hammers(edit self, installed: Size, position: Position) {
     at = strikes_at - @interlock.machine.flight_times[strike.column]
     if at > deadline { continue }
 
-    if at < @interlock.paper_rests_at {
+    if at < @interlock.ready_at(strike.column) {
       // The band is a little ahead of the plan. Starting again costs about a gap, and leaving this
       // column until the others are done could cost a revolution.
       @planner.clear()

@@ -1,12 +1,13 @@
 // The only code that moves the printer. The planner proposes strikes, and this refuses any that
-// would strike a column twice, overload the power supply or hit moving paper.
+// would strike a column twice in a line, fire a hammer that hasn't cleared, overload the power
+// supply or hit moving paper.
 
 import ../machine { Column, LineCount, Machine, Mechanism, Timestamp }
 
 // A character that wasn't printed, because the band doesn't have it.
 pub data Missing { column: Column, letter: Char }
 
-pub data Flight { fired_at: Timestamp, strikes_at: Timestamp }
+pub data Flight { column: Column, fired_at: Timestamp, strikes_at: Timestamp }
 
 const long_ago: Timestamp = -(1 << 60) * 1us
 
@@ -20,6 +21,8 @@ pub type Interlock {
   // The power supply has a share for each hammer that it can drive. This has the time at which the
   // latest hammer on each share strikes.
   busy_until: List<Timestamp>,
+  // For each column, when its hammer has cleared from its last strike.
+  clears_at: List<Timestamp>,
   // Every hammer that has ever been fired.
   pub readonly flights: ProofOnly<List<Flight>> = proof_only([]),
   // The current line as it was loaded, and the columns of it that have been fired.
@@ -35,6 +38,19 @@ pub type Interlock {
   claim every flight in @flights { flight.strikes_at <= @last_strike_at }
   claim @last_strike_at == long_ago
     or any flight in @flights { flight.strikes_at == @last_strike_at }
+
+  // No hammer has ever been fired before it had cleared from its own earlier strikes.
+  claim every i in 0..@flights.size {
+    every j in 0..i {
+      @flights[j].column != @flights[i].column
+        or @flights[j].strikes_at + @machine.rebound_time <= @flights[i].fired_at
+    }
+  }
+  claim @clears_at.size == @machine.columns()
+  claim every flight in @flights {
+    flight.column < @clears_at.size
+      and flight.strikes_at + @machine.rebound_time <= @clears_at[flight.column]
+  }
 
   // A column is either untouched, or it had a letter and has been fired exactly once.
   claim @unstruck.size == @line.size
@@ -63,7 +79,18 @@ spec fn extends<T: Exact>(items: [T], start: [T]) -> Bool {
 }
 
 pub fn Interlock.new(machine: Machine) -> Interlock {
-  Interlock { machine, busy_until: List.filled(machine.power_limit, long_ago) }
+  Interlock {
+    machine,
+    busy_until: List.filled(machine.power_limit, long_ago),
+    clears_at: List.filled(machine.columns(), long_ago),
+  }
+}
+
+// The soonest that a column's hammer may be fired: once it has cleared, and the paper is at rest.
+pub fn Interlock.ready_at(self, column: Column) -> Timestamp {
+  require column < @machine.columns()
+
+  max(@clears_at[column], @paper_rests_at)
 }
 
 pub fn Interlock.start_line(edit self, line: Str) {
@@ -86,7 +113,7 @@ pub fn Interlock.fire(edit self, column: Column, at: Timestamp) -> Bool {
   claim result == (Mechanism.fire returned true)
   claim @line == old @line
   claim if result {
-    flight = Flight { fired_at: at, strikes_at: at + @machine.flight_times[column] }
+    flight = Flight { column, fired_at: at, strikes_at: at + @machine.flight_times[column] }
     @flights == old @flights + [flight] and @fired == old @fired + [column]
   } else {
     @flights == old @flights and @fired == old @fired
@@ -100,12 +127,13 @@ pub fn Interlock.fire(edit self, column: Column, at: Timestamp) -> Bool {
   claim (Mechanism.fire called)
     == (old @unstruck[column] != ' '
       and at >= old @paper_rests_at
+      and at >= old @clears_at[column]
       and any until in old @busy_until { until < at })
 
   claim before Mechanism.fire(_, ordered_at) { ordered_at >= old @paper_rests_at }
   claim Mechanism.advance_paper never called and @paper_rests_at == old @paper_rests_at
 
-  if @unstruck[column] == ' ' or at < @paper_rests_at { return false }
+  if @unstruck[column] == ' ' or at < @ready_at(column) { return false }
   share = @busy_until.find_where(until => until < at) else return false
   if not Mechanism.fire(column, at) {
     @late_orders += 1
@@ -114,9 +142,10 @@ pub fn Interlock.fire(edit self, column: Column, at: Timestamp) -> Bool {
 
   strikes_at = at + @machine.flight_times[column]
   @busy_until[share] = strikes_at
+  @clears_at[column] = strikes_at + @machine.rebound_time
   @last_strike_at = max(@last_strike_at, strikes_at)
   @unstruck[column] = ' '
-  @flights = proof_only(@flights + [Flight { fired_at: at, strikes_at }])
+  @flights = proof_only(@flights + [Flight { column, fired_at: at, strikes_at }])
   @fired = proof_only(@fired + [column])
   true
 }

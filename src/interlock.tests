@@ -31,6 +31,15 @@ test "a hammer holds its share of the power until it has struck" {
   expect not interlock.fire(3, 1147us)
 }
 
+test "a hammer waits until it has cleared from the line before, and only for itself" {
+  var interlock = interlock_for("A", 4)
+  expect interlock.fire(0, 0us)
+  interlock.start_line("AB")
+  expect interlock.fire(1, 1us)
+  expect not interlock.fire(0, 1849us)
+  expect interlock.fire(0, 1850us)
+}
+
 test "an order that came too late uses no power, and leaves its column unstruck" {
   var interlock = interlock_for("A", 1)
   Mechanism.fire.answer_next(false)

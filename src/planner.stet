@@ -90,8 +90,14 @@ pub fn Planner.new(machine: Machine) -> Planner {
 }
 
 // Plans a strike for each letter of `line` that the band has. `origin` is the slug that's in front
-// of column 0 at step 0, and no hammer is in flight before step `start`.
-pub fn Planner.plan(edit self, line: [Char], band: Band, origin: Size, start: Size) {
+// of column 0 at step 0, and no hammer is in flight before step `start(column)`.
+pub fn Planner.plan(
+  edit self,
+  line: [Char],
+  band: Band,
+  origin: Size,
+  start: pure fn(Column) -> Size,
+) {
   require line.size <= @flight_steps.size
 
   claim @machine == old @machine
@@ -115,7 +121,8 @@ pub fn Planner.plan(edit self, line: [Char], band: Band, origin: Size, start: Si
     }
 
     if letter == ' ' { continue }
-    slug = band.next_slug_with(letter, origin + @slugs_to_reach(column, start)) else continue
+    soonest = origin + @slugs_to_reach(column, start(column))
+    slug = band.next_slug_with(letter, soonest) else continue
     second_chance = @meeting_step(next_pass(band, letter, slug + 1) - origin, column)
     @requests.push(Request { column, slug, second_chance })
   }

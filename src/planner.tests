@@ -17,7 +17,7 @@ fn Case.machine(self) -> Machine {
 
 fn planned(machine: Machine, line: [Char], origin: Size, start: Size) -> List<Strike> {
   var planner = Planner(machine)
-  planner.plan(line, Band(1, band_letters), origin, start)
+  planner.plan(line, Band(1, band_letters), origin, _ => start)
   planner.strikes
 }
 
@@ -81,11 +81,17 @@ test "a rare letter goes before a common one that would block it" {
   expect strikes.map(strike => (strike.column, strike.step)) == [(0, 104), (1, 89)]
 }
 
+test "a column that has to wait doesn't hold up the others" {
+  var planner = Planner(machine_with(2, 2))
+  planner.plan(['A', 'A'], Band(1, band_letters), 0, column => if column == 0 { 100 } else { 0 })
+  expect planner.strikes.map(strike => (strike.column, strike.step)) == [(0, 112), (1, 13)]
+}
+
 test "a plan leaves nothing behind for the next one" {
   machine = machine_with(4, 1)
   var planner = Planner(machine)
   for _ in 0..2 {
-    planner.plan("ABCD".char_list(), Band(1, band_letters), 3, 5)
+    planner.plan("ABCD".char_list(), Band(1, band_letters), 3, _ => 5)
   }
 
   expect planner.strikes == planned(machine, "ABCD".char_list(), 3, 5)
@@ -108,7 +114,7 @@ test "a line is planned with each limit at either end" {
     band = Band(1, "A".repeat(slug_count - 1) + "B")
     for letter in ['A', 'B'] {
       var planner = Planner(machine)
-      planner.plan(List<Char>.filled(132, letter), band, slug_count - 1, 1)
+      planner.plan(List<Char>.filled(132, letter), band, slug_count - 1, _ => 1)
       strikes = planner.strikes
       expect strikes.map(strike => strike.column).sorted() == List.filled_by(132, i => Size(i))
       for strike in strikes {
