@@ -1,5 +1,6 @@
-// A machine for the tests to share.
+// A machine and a form for the tests to share.
 
+import ../form { Form, Stop }
 import ../machine { Machine, PowerLimit, Span }
 
 // Its hammers take from 1,050 to 1,350 microseconds.
@@ -13,4 +14,8 @@ pub fn machine_with(columns: Size, power_limit: PowerLimit) -> Machine {
     shortest_gap: 505us,
     longest_gap: 560us,
   }
+}
+
+pub fn short_form() -> Form {
+  Form(10, [(1, 1), (2, 4), (2, 7), (12, 9)].map(((channel, line)) => Stop { channel, line }))
 }

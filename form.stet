@@ -1,0 +1,82 @@
+// A preprinted form, and how far each movement of the paper goes on it.
+
+pub module
+
+import ./machine { LineCount }
+
+const channel_count = 12
+
+// Pages and lines both count from 1.
+pub data Place { page: Int, line: LineCount }
+
+pub Place is Shown {
+  fn text(self) -> Text { "{@page}:{@line}" }
+}
+
+pub type Spacing = Int where 1 <= it <= 3
+
+// The paper can stay where it is, space some lines, or skip to a channel's next stop.
+pub type Movement = stay | space(Spacing) | skip(Int)
+
+// How many lines a movement comes to.
+pub type Distance = Int where 0 <= it <= 255
+
+// A line at which a skip to this channel ends.
+pub data Stop { channel: Int, line: Int }
+
+pub type FormError = bad_length(Int) | bad_channel(Stop) | bad_line(Stop)
+
+FormError is Shown {
+  fn text(self) -> Text {
+    match self {
+      :bad_length(length) => "a form needs 1 to 255 lines, and not {length}"
+      :bad_channel(stop) => "channels go from 1 to {channel_count}, so there's no {stop.channel}"
+      :bad_line(stop) => "the form has no line {stop.line} for channel {stop.channel} to stop at"
+    }
+  }
+}
+
+pub type Form { pub readonly length: LineCount, pub readonly stops: Set<Stop> }
+
+// `length` is the number of lines on a page.
+pub fn Form.new(length: Int, stops: [Stop]) -> Form fails FormError {
+  lines = LineCount.of(length) else fail :bad_length(length)
+  for stop in stops {
+    if not (1 <= stop.channel <= channel_count) { fail :bad_channel(stop) }
+    if not (1 <= stop.line <= length) { fail :bad_line(stop) }
+  }
+
+  Form { length: lines, stops: Set.of(stops) }
+}
+
+// The form that a driver starts with.
+pub fn Form.default() -> Form {
+  Form { length: 66, stops: Set.of([Stop { channel: 1, line: 1 }]) }
+}
+
+// Returns the place that's this many lines further on.
+pub fn Form.place_after(self, place: Place, lines: Distance) -> Place {
+  lines_above = place.line - 1 + lines
+  Place { page: place.page + lines_above / @length, line: lines_above % @length + 1 }
+}
+
+// Returns how far a movement goes from a line, or none for a skip to a channel with no stop. Line 0
+// is the one before a page's first.
+pub fn Form.distance(self, from: Size, movement: Movement) -> Distance? {
+  require from <= @length
+
+  match movement {
+    :stay => 0
+    :space(lines) => lines
+    :skip(channel) => @distance_to_stop(from, channel)
+  }
+}
+
+fn Form.distance_to_stop(self, from: Size, channel: Int) -> Distance? {
+  for lines in 1..@length + 1 {
+    line = if from + lines <= @length { from + lines } else { from + lines - @length }
+    if @stops.has(Stop { channel, line }) { return lines }
+  }
+
+  none
+}
