@@ -7,6 +7,7 @@
 pub module
 
 import ./band { Band }
+import ./form { Distance, Form, Movement, Place }
 import ./machine { Machine, Mark, Mechanism, Timestamp }
 import ./src/interlock { Interlock }
 import ./src/label
@@ -19,8 +20,9 @@ claim never uses Mechanism except [Driver.on_mark]
 
 pub type Missing = interlock.Missing
 
-// How a line came out. Every character of it that isn't in `missing` or a space was struck.
-pub data Report { missing: List<Missing> }
+// How a line came out. Every character of it that isn't in `missing` or a space was struck, on the
+// page and line in `place`.
+pub data Report { place: Place, missing: List<Missing> }
 
 // What the driver knows about the installed band. Each number is the id in its label.
 pub type Status =
@@ -40,16 +42,20 @@ DuplicateBand is Shown {
   fn text(self) -> Text { "two bands have the id {@id}" }
 }
 
-pub type LoadError = busy | too_long
+// Why a line or a form was refused. A refusal changes nothing.
+pub type LoadError = busy | too_long | no_stop(Int)
 
 LoadError is Shown {
   fn text(self) -> Text {
     match self {
       :busy => "the line before is still being printed"
       :too_long => "the line has more characters than the printer has columns"
+      :no_stop(channel) => "the form has no stop for channel {channel}"
     }
   }
 }
+
+const first_place = Place { page: 1, line: 1 }
 
 pub type Driver {
   bands: List<Band>,
@@ -60,6 +66,11 @@ pub type Driver {
   status_at_last_mark: Status = :searching,
   // Whether a line has been loaded, and not yet reported.
   pub readonly is_busy: Bool = false,
+  form: Form = Form.default(),
+  // Where the paper is, once the feeds that have been ordered are over.
+  place: Place = first_place,
+  // How far it moves after the current line.
+  feed_after: Distance = 0,
   // How far the band has moved since the plan was made.
   steps_moved: Size = 0,
 }
@@ -69,6 +80,8 @@ pub type Driver {
   claim every i in 0..@bands.size {
     every j in 0..i { @bands[i].id != @bands[j].id }
   }
+
+  claim @place.line <= @form.length
 
   // A plan is for the current line, on the band that's installed, from where that is now.
   claim if not @planner.strikes.is_empty() {
@@ -145,10 +158,21 @@ pub fn Driver.doubtful_strikes(self, now: Timestamp) -> Int {
 // time. If the host is always that slow, this keeps rising and the line never finishes.
 pub fn Driver.late_orders(self) -> Size { @interlock.late_orders }
 
-// Sets the next line to print, with one character for each column. Whitespace at its end is
-// ignored. It waits, if need be, until the band is ready.
-pub fn Driver.load(edit self, line: Str) fails LoadError {
-  claim fails == (old @is_busy or line.trim_end().char_count() > @interlock.machine.columns())
+// Takes the paper to be at the top of this form's first page. Nothing moves.
+pub fn Driver.set_form(edit self, take form: Form) fails LoadError {
+  if @is_busy { fail :busy }
+
+  @form = form
+  @place = first_place
+}
+
+// Sets the next line to print, with one character for each column, and the movement that follows
+// it. Whitespace at its end is ignored. It waits, if need be, until the band is ready.
+pub fn Driver.load(edit self, line: Str, movement: Movement = :space(1)) fails LoadError {
+  claim fails
+    == (old @is_busy
+      or line.trim_end().char_count() > @interlock.machine.columns()
+      or not @form.allows(movement))
   claim if succeeds {
     @is_busy and @interlock.line == line.trim_end().char_list() and @interlock.fired.size == 0
   }
@@ -163,12 +187,13 @@ pub fn Driver.load(edit self, line: Str) fails LoadError {
   text = line.trim_end()
   if text.char_count() > @interlock.machine.columns() { fail :too_long }
 
+  @feed_after = @form.distance(@place.line, movement) catch e { fail :no_stop(e.channel) }
   @interlock.start_line(text)
   @is_busy = true
 }
 
 // Call this for every mark, even between lines. Returns a report once the line's last hammer and
-// its paper feed have been ordered, and the next line can then be loaded.
+// any paper feed have been ordered, and the next line can then be loaded.
 pub fn Driver.on_mark(edit self, mark: Mark) -> Report? uses Mechanism {
   claim never uses Mechanism except [Interlock.fire, Interlock.feed]
   claim never uses Mechanism except [Driver.fire_due_hammers, Interlock.feed]
@@ -241,7 +266,7 @@ pub fn Driver.on_mark(edit self, mark: Mark) -> Report? uses Mechanism {
   }
 
   claim before Interlock.feed(_, _, now) { now == mark.at }
-  claim Mechanism.advance_paper.calls.size == Int(result is not none)
+  claim Mechanism.advance_paper.calls.size == Int(result is not none and old @feed_after > 0)
 
   // Only a loaded line is reported, and then it's done with.
   claim if result is none { @is_busy == old @is_busy } else { old @is_busy and not @is_busy }
@@ -304,8 +329,16 @@ pub fn Driver.on_mark(edit self, mark: Mark) -> Report? uses Mechanism {
   }
 
   @is_busy = false
-  @interlock.feed(1, mark.at)
-  Report { missing: @interlock.letters_left() }
+  report = Report { place: @place, missing: @interlock.letters_left() }
+  @move_paper(@feed_after, mark.at)
+  report
+}
+
+fn Driver.move_paper(edit self, lines: Distance, now: Timestamp) {
+  if lines == 0 { return }
+
+  @interlock.feed(lines, now)
+  @place = @form.place_after(@place, lines)
 }
 
 // Passes a mark to the tracker, and returns the position and which of `bands` is installed. If

@@ -36,6 +36,8 @@ FormError is Shown {
   }
 }
 
+pub data NoStop { channel: Int }
+
 pub type Form { pub readonly length: LineCount, pub readonly stops: Set<Stop> }
 
 // `length` is the number of lines on a page.
@@ -60,15 +62,20 @@ pub fn Form.place_after(self, place: Place, lines: Distance) -> Place {
   Place { page: place.page + lines_above / @length, line: lines_above % @length + 1 }
 }
 
-// Returns how far a movement goes from a line, or none for a skip to a channel with no stop. Line 0
-// is the one before a page's first.
-pub fn Form.distance(self, from: Size, movement: Movement) -> Distance? {
+// Says that a movement isn't a skip to a channel with no stop.
+pub spec fn Form.allows(self, movement: Movement) -> Bool {
+  :skip(channel) = movement else return true
+  any stop in @stops { stop.channel == channel }
+}
+
+// Returns how far a movement goes from a line. Line 0 is the one before a page's first.
+pub fn Form.distance(self, from: Size, movement: Movement) -> Distance fails NoStop {
   require from <= @length
 
   match movement {
     :stay => 0
     :space(lines) => lines
-    :skip(channel) => @distance_to_stop(from, channel)
+    :skip(channel) => @distance_to_stop(from, channel) else fail NoStop { channel }
   }
 }
 

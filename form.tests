@@ -23,7 +23,7 @@ test "the default form has 66 lines, and one stop" {
 }
 
 fn on_short_form(from: Size, movement: Movement) -> Distance? {
-  short_form().distance(from, movement)
+  short_form().distance(from, movement) catch _ { return none }
 }
 
 test on_short_form {

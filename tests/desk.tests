@@ -1,0 +1,101 @@
+// An operator's desk. It gives a rig each line as soon as that will take it, and keeps the reports
+// and the orders that the hardware got.
+
+import ../band { Band }
+import ../bandprinter { Report }
+import ../form { Movement }
+import ../machine { Column, LineCount, Machine, Mechanism, Span, Timestamp }
+import ../simulator { Motion }
+import ../src/samples { machine_with, short_form }
+import ./rig { Rig }
+
+pub data Firing { column: Column, at: Timestamp }
+
+// `firings` is how many had been ordered before it.
+pub data Feed { lines: Int, at: Timestamp, rests_at: Timestamp, firings: Size }
+
+pub data Orders { firings: List<Firing> = [], feeds: List<Feed> = [] }
+
+Orders is Mechanism {
+  fn fire(edit self, column: Column, at: Timestamp) -> Bool {
+    if not Mechanism.fire(column, at) { return false }
+    @firings.push(Firing { column, at })
+    true
+  }
+
+  fn advance_paper(edit self, lines: LineCount, at: Timestamp) -> Timestamp {
+    rests_at = Mechanism.advance_paper(lines, at)
+    @feeds.push(Feed { lines, at, rests_at, firings: @firings.size })
+    rests_at
+  }
+}
+
+pub data Desk { machine: Machine, rig: Rig, orders: Orders = Orders {}, reports: List<Report> = [] }
+
+pub fn readme_machine() -> Machine {
+  Machine { ..machine_with(132, 8), flight_times: List.filled(132, Span(1200us)) }
+}
+
+const readme_letters = "ABCDEFGHIJKLMNOPQRSTUVWXYZ0123456789.,-/$*&#%@'+".repeat(8)
+
+pub fn Desk.new(
+  machine: Machine = readme_machine(),
+  motion: Motion = Motion {},
+  letters: Str = readme_letters,
+) -> Desk {
+  var rig = Rig(machine, motion, Band(48, letters))
+  rig.printer.allows_overprinting = true
+  Desk { machine, rig }
+}
+
+pub fn Desk.on_short_form() -> Desk {
+  var desk = Desk()
+  desk.rig.driver.set_form(short_form())
+  desk
+}
+
+// Passes on one mark, and expects no feed to be ordered at it unless the band is ready.
+pub fn Desk.step(edit self) {
+  feeds = @orders.feeds.size
+  mark = @rig.printer.next_mark()
+  done = with Mechanism = edit @rig.printer {
+    with Mechanism = edit @orders { @rig.driver.on_mark(mark) }
+  }
+
+  if done is some(report) { @reports.push(report) }
+  if @orders.feeds.size > feeds { expect @rig.driver.status(mark.at) is :ready(_) }
+}
+
+pub fn Desk.wait(edit self) {
+  for _ in 0..100_000 {
+    if not @rig.driver.is_busy { return }
+    @step()
+  }
+
+  panic("the printer stayed busy")
+}
+
+pub fn Desk.print(edit self, line: Str, movement: Movement) {
+  @rig.driver.load(line, movement)
+  @wait()
+}
+
+pub fn Desk.print_plain(edit self, line: Str) {
+  @rig.driver.load(line)
+  @wait()
+}
+
+// The places in the reports, as in "1:1 2:4".
+pub fn Desk.places(self) -> Text { @reports.map(report => "{report.place}").join(" ") }
+
+pub fn Desk.feeds(self) -> List<Int> { @orders.feeds.map(feed => feed.lines) }
+
+// When the last of the hammers that were ordered between this feed and the one before has cleared.
+pub fn Desk.clear_before(self, feed: Size) -> Timestamp? {
+  from = if feed == 0 { 0 } else { @orders.feeds[feed - 1].firings }
+  @orders.firings[from..@orders.feeds[feed].firings].map(firing => @clears_at(firing)).max()
+}
+
+pub fn Desk.clears_at(self, firing: Firing) -> Timestamp {
+  firing.at + @machine.flight_times[firing.column] + @machine.rebound_time
+}
