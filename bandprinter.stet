@@ -1,8 +1,8 @@
 // A driver for a line printer whose letters circle on a steel band.
 //
-// Load a line, and pass the driver every timing mark. At each one it orders the hammers that have
-// to fire before the next is overdue, and no others. So if a mark is missed, there are no orders to
-// cancel: firing just stops.
+// Load a line or add a job's records, and pass the driver every timing mark. At each one it orders
+// the hammers that have to fire before the next is overdue, and no others. So if a mark is missed,
+// there are no orders to cancel: firing just stops.
 
 pub module
 
@@ -13,6 +13,7 @@ import ./src/interlock { Interlock }
 import ./src/label
 import ./src/landings { Landings }
 import ./src/planner { Planner, is_in_front }
+import ./src/record { Record }
 import ./src/tracker { Position, Tracker }
 
 // No other call moves the printer, so on_mark's claims cover all that the driver does to it.
@@ -21,8 +22,9 @@ claim never uses Mechanism except [Driver.on_mark]
 pub type Missing = interlock.Missing
 
 // How a line came out. Every character of it that isn't in `missing` or a space was struck, on the
-// page and line in `place`.
-pub data Report { place: Place, missing: List<Missing> }
+// page and line in `place`. A record's control is in `unknown_control` if it had no meaning, and
+// so was taken for a space.
+pub data Report { place: Place, missing: List<Missing>, unknown_control: Char? }
 
 // What the driver knows about the installed band. Each number is the id in its label.
 pub type Status =
@@ -42,8 +44,8 @@ DuplicateBand is Shown {
   fn text(self) -> Text { "two bands have the id {@id}" }
 }
 
-// Why a line or a form was refused. A refusal changes nothing.
-pub type LoadError = busy | too_long | no_stop(Int)
+// Why a line, a record, a job's end or a form was refused. A refusal changes nothing.
+pub type LoadError = busy | too_long | no_stop(Int) | job_open
 
 LoadError is Shown {
   fn text(self) -> Text {
@@ -51,9 +53,13 @@ LoadError is Shown {
       :busy => "the line before is still being printed"
       :too_long => "the line has more characters than the printer has columns"
       :no_stop(channel) => "the form has no stop for channel {channel}"
+      :job_open => "a job has been started, and not ended"
     }
   }
 }
+
+// A line that's been accepted. It can be started once the movement after it is known.
+data Entry { text: Text, feed_before: Distance = 0, unknown_control: Char? = none }
 
 const first_place = Place { page: 1, line: 1 }
 
@@ -64,13 +70,17 @@ pub type Driver {
   interlock: Interlock,
   landings: Landings,
   status_at_last_mark: Status = :searching,
-  // Whether a line has been loaded, and not yet reported.
+  // Whether a line has been started, and not yet reported. A held record hasn't been started.
   pub readonly is_busy: Bool = false,
   form: Form = Form.default(),
   // Where the paper is, once the feeds that have been ordered are over.
   place: Place = first_place,
-  // How far it moves after the current line.
+  // How far it has yet to move before the current line, if that's a job's first, and after it.
+  feed_before: Distance = 0,
   feed_after: Distance = 0,
+  unknown_control: Char? = none,
+  // The latest record of a job. A job is open for just as long as there is one.
+  held: Entry? = none,
   // How far the band has moved since the plan was made.
   steps_moved: Size = 0,
 }
@@ -160,6 +170,7 @@ pub fn Driver.late_orders(self) -> Size { @interlock.late_orders }
 
 // Takes the paper to be at the top of this form's first page. Nothing moves.
 pub fn Driver.set_form(edit self, take form: Form) fails LoadError {
+  if @held is not none { fail :job_open }
   if @is_busy { fail :busy }
 
   @form = form
@@ -171,6 +182,7 @@ pub fn Driver.set_form(edit self, take form: Form) fails LoadError {
 pub fn Driver.load(edit self, line: Str, movement: Movement = :space(1)) fails LoadError {
   claim fails
     == (old @is_busy
+      or old @held is not none
       or line.trim_end().char_count() > @interlock.machine.columns()
       or not @form.allows(movement))
   claim if succeeds {
@@ -183,12 +195,59 @@ pub fn Driver.load(edit self, line: Str, movement: Movement = :space(1)) fails L
     and @interlock.machine == old @interlock.machine
   claim @interlock.paper_rests_at == old @interlock.paper_rests_at
 
+  if @held is not none { fail :job_open }
   if @is_busy { fail :busy }
+
+  text = @fit(line)
+  feed_after = @distance(@place.line, movement)
+  @start(Entry { text }, feed_after)
+}
+
+// Adds a record to the open job, or opens one with it. Its first character says how the paper moves
+// before the rest is printed. It's held until the next record is accepted or the job is ended, so
+// that the feed after it can be ordered with its last hammer.
+pub fn Driver.add_record(edit self, record: Str) fails LoadError {
+  if @is_busy { fail :busy }
+
+  Record { movement, unknown_control, text: rest } = Record(record)
+  var entry = Entry { text: @fit(rest), unknown_control }
+  if @held is some(held) {
+    held_at = @form.place_after(@place, held.feed_before)
+    feed_after = @distance(held_at.line, movement)
+    @start(held, feed_after)
+  } else {
+    // A job's first record counts from the line before the paper's, but never goes back.
+    entry.feed_before = max(@distance(@place.line - 1, movement) - 1, 0)
+  }
+
+  @held = entry
+}
+
+// Starts the open job's last record, and follows it with one line.
+pub fn Driver.end_job(edit self) fails LoadError {
+  if @is_busy { fail :busy }
+
+  if @held.take() is some(held) { @start(held, 1) }
+}
+
+// Returns a line without the whitespace at its end, if that fits the printer.
+fn Driver.fit(self, line: Str) -> Text fails LoadError {
   text = line.trim_end()
   if text.char_count() > @interlock.machine.columns() { fail :too_long }
+  text
+}
 
-  @feed_after = @form.distance(@place.line, movement) catch e { fail :no_stop(e.channel) }
-  @interlock.start_line(text)
+fn Driver.distance(self, from: Size, movement: Movement) -> Distance fails LoadError {
+  @form.distance(from, movement) catch e { fail :no_stop(e.channel) }
+}
+
+fn Driver.start(edit self, entry: Entry, feed_after: Distance) {
+  proved require not @is_busy
+
+  @interlock.start_line(entry.text)
+  @feed_before = entry.feed_before
+  @feed_after = feed_after
+  @unknown_control = entry.unknown_control
   @is_busy = true
 }
 
@@ -266,7 +325,8 @@ pub fn Driver.on_mark(edit self, mark: Mark) -> Report? uses Mechanism {
   }
 
   claim before Interlock.feed(_, _, now) { now == mark.at }
-  claim Mechanism.advance_paper.calls.size == Int(result is not none and old @feed_after > 0)
+  claim Mechanism.advance_paper.calls.size
+    == Int(if result is none { @feed_before != old @feed_before } else { old @feed_after > 0 })
 
   // Only a loaded line is reported, and then it's done with.
   claim if result is none { @is_busy == old @is_busy } else { old @is_busy and not @is_busy }
@@ -323,13 +383,20 @@ pub fn Driver.on_mark(edit self, mark: Mark) -> Report? uses Mechanism {
   // Waiting for the paper keeps a plan's start close to the mark that it's measured from.
   if @interlock.paper_rests_at > mark.at + @tracker.longest_gap * 2 { return none }
 
+  if @feed_before > 0 {
+    @move_paper(@feed_before, mark.at)
+    @feed_before = 0
+    return none
+  }
+
   if @interlock.unstruck.any(letter => letter != ' ' and @bands[installed].has(letter)) {
     @plan(installed, position)
     return none
   }
 
   @is_busy = false
-  report = Report { place: @place, missing: @interlock.letters_left() }
+  missing = @interlock.letters_left()
+  report = Report { place: @place, missing, unknown_control: @unknown_control }
   @move_paper(@feed_after, mark.at)
   report
 }

@@ -85,6 +85,21 @@ pub fn Desk.print_plain(edit self, line: Str) {
   @wait()
 }
 
+pub fn Desk.add_record(edit self, record: Str) {
+  @rig.driver.add_record(record)
+  @wait()
+}
+
+pub fn Desk.end_job(edit self) {
+  @rig.driver.end_job()
+  @wait()
+}
+
+pub fn Desk.print_job(edit self, records: [Str]) {
+  for record in records { @add_record(record) }
+  @end_job()
+}
+
 // The places in the reports, as in "1:1 2:4".
 pub fn Desk.places(self) -> Text { @reports.map(report => "{report.place}").join(" ") }
 
