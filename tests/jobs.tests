@@ -1,5 +1,6 @@
 import ../bandprinter { Missing }
 import ../form { Form }
+import ../simulator { Fault }
 import ./desk { Desk }
 
 const claims = ["1CLAIMS", "+------", "0POLICY", " 4471", "", "-TOTAL", "1PAGE 2"]
@@ -22,6 +23,34 @@ test "a job's records are printed where their controls put them" {
   var desk = Desk()
   desk.print_job(claims)
   expect_claims(desk)
+}
+
+// The job of claims, partway through. `given` counts the records that were taken, and then its end.
+data Run { desk: Desk, given: Size = 0 }
+
+fn Run.is_done(self) -> Bool { @desk.reports.size == claims.size }
+
+// Gives the printer all that it will take, and passes on one mark.
+fn Run.step(edit self) {
+  edit driver = @desk.rig.driver
+  while not driver.is_busy {
+    if @given < claims.size { driver.add_record(claims[@given]) } else { driver.end_job() }
+    @given += 1
+  }
+
+  @desk.step()
+}
+
+test "a job comes out the same, whichever of its marks is missed or doubled" {
+  fault = each(Fault.missed, Fault.doubled)
+  var clean = Run { desk: Desk() }
+  while not clean.is_done() {
+    var run = copy clean
+    run.desk.rig.printer.inject(fault)
+    while not run.is_done() { run.step() }
+    expect_claims(run.desk)
+    clean.step()
+  }
 }
 
 test "nothing is struck or fed for a record that's held, and the printer isn't busy" {
