@@ -1,6 +1,11 @@
+import random
 import ../form { Form }
-import ../machine { Machine }
+import ../machine { Machine, Pitch, Span }
+import ../simulator { Motion }
 import ./desk { Desk, readme_machine }
+
+type Flight = Int where 1 <= it <= 1500
+type Rebound = Int where 1 <= it <= 200_000
 
 test "each line is followed by its movement, in one feed" {
   var desk = Desk()
@@ -38,6 +43,50 @@ test "after a line that stays, the next is struck over it" {
   }
 
   expect desk.feeds() == [1] and desk.orders.feeds[0].at == desk.clear_before(0)
+}
+
+test "an overprint doesn't wait for hammers that it doesn't use" {
+  var desk = Desk(Machine { ..readme_machine(), rebound_time: 1s })
+  desk.print("PAID", :stay)
+  desk.print_plain("     100")
+  firings = desk.orders.firings
+  expect firings.all(firing => firing.at < desk.clears_at(firings[0]))
+  expect desk.rig.printer.paper == ["PAID 100"] and desk.rig.printer.worst_feed_delay == 0s
+}
+
+// The band has one of each letter, so one that's let past costs a revolution.
+test "with power to spare, an overprint takes one revolution from when its hammers clear" (
+  flight: Flight,
+  rebound: Rebound,
+  slug_pitch: Pitch,
+  seed: Int,
+) {
+  machine = Machine {
+    ..readme_machine(),
+    flight_times: List.filled(132, Span(flight * 1us)),
+    rebound_time: Span(rebound * 1us),
+    power_limit: 132,
+    slug_pitch,
+    column_pitch: 101,
+  }
+
+  letters = "ABCDEFGHIJKLMNOPQRSTUVWXYZ0123456789"
+  var desk = Desk(machine, Motion { seed }, letters), rng = random.new(seed)
+  desk.print("A", :stay)
+  for _ in 0..5 {
+    var line = ""
+    for _ in 0..132 { line.push_char(Char(letters[rng.below(letters.size)])) }
+    cleared_at = try desk.orders.firings.map(firing => desk.clears_at(firing)).max()
+    desk.print(line, :stay)
+
+    // It has two flights and three gaps to get going, and the speed can drift by 2% while it waits.
+    allowance = 2 * flight * 1us + 3 * 538us + machine.rebound_time / 50
+    fired_at = try desk.orders.firings.map(firing => firing.at).max()
+    expect fired_at - cleared_at <= 538us * letters.size + allowance
+  }
+
+  expect desk.orders.firings.size == 1 + 5 * 132
+  expect desk.rig.driver.doubtful_strikes(desk.rig.printer.now) == 0
 }
 
 test "setting a form starts the count again and moves nothing, unless a line is unreported" {
