@@ -100,6 +100,9 @@ pub type Driver {
     }
   }
 
+  // There's none until the paper has been fed to that line.
+  claim @feed_before == 0 or @planner.strikes.is_empty()
+
   // It has at most one strike for a column, and only for one that's still to be struck.
   claim every column: Int { @planner.strikes_for(column) <= 1 }
   claim every strike in @planner.strikes {
@@ -260,7 +263,9 @@ pub fn Driver.on_mark(edit self, mark: Mark) -> Report? uses Mechanism {
 
   // The interlock's claims speak of its records, so those must never be started afresh.
   claim @interlock.keeps_records_of(old @interlock)
-  claim if result is none { @interlock.paper_rests_at == old @interlock.paper_rests_at }
+  claim if Mechanism.advance_paper never called {
+    @interlock.paper_rests_at == old @interlock.paper_rests_at
+  }
 
   // A mark that's late or early starts the count of unbroken marks again. Nothing fires until that
   // count is as long as a label, or is ever set to fire after the next mark would be overdue.
@@ -422,7 +427,7 @@ fn locate(edit tracker: Tracker, mark: Mark, bands: [Band]) -> (Position, Size) 
 // Plans the columns that are left. The plan starts after the next mark, so the time that it takes
 // to make delays no hammer.
 fn Driver.plan(edit self, installed: Size, position: Position) {
-  proved require @is_busy and @is_at(installed, position)
+  proved require @is_busy and @feed_before == 0 and @is_at(installed, position)
 
   is_still_at = max(@interlock.paper_rests_at, @interlock.last_strike_at)
   wait = max(is_still_at - position.at, @tracker.longest_gap)
@@ -469,6 +474,7 @@ fn Driver.fire_due_hammers(edit self, installed: Size, position: Position) {
 
   claim identical(@tracker, old @tracker) and identical(@bands, old @bands)
   claim before Mechanism.fire(_, at) { at <= position.at + old @tracker.longest_gap }
+  claim if old @feed_before > 0 { Mechanism.fire never called }
   claim if Mechanism.fire called {
     @interlock.paper_rests_at <= position.at + @tracker.longest_gap
   }
