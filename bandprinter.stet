@@ -132,6 +132,24 @@ spec fn Driver.is_at(self, installed: Int, position: Position) -> Bool {
     and @bands[installed].slug_count == position.slug_count
 }
 
+// Says that nothing that's known of the band, the hammers or the last feed has changed.
+spec fn Driver.knows_same_as(self, earlier: Driver) -> Bool {
+  identical(@tracker, earlier.tracker)
+    and identical(@bands, earlier.bands)
+    and @interlock.flights == earlier.interlock.flights
+    and @interlock.machine == earlier.interlock.machine
+    and @interlock.paper_rests_at == earlier.interlock.paper_rests_at
+}
+
+// Says that an entry is the current line, and that none of it has been struck.
+spec fn Driver.has_started(self, entry: Entry) -> Bool {
+  @is_busy
+    and @interlock.line == entry.text.char_list()
+    and @interlock.fired.size == 0
+    and @feed_before == entry.feed_before
+    and @unknown_control == entry.unknown_control
+}
+
 // `bands` has every band that an operator might install.
 pub fn Driver.new(machine: Machine, bands: [Band]) -> Driver fails DuplicateBand {
   claim fails == any i in 0..bands.size {
@@ -173,6 +191,12 @@ pub fn Driver.late_orders(self) -> Size { @interlock.late_orders }
 
 // Takes the paper to be at the top of this form's first page. Nothing moves.
 pub fn Driver.set_form(edit self, take form: Form) fails LoadError {
+  claim fails == (old @is_busy or old @held is not none)
+  claim if fails { identical(self, old self) }
+  claim if succeeds {
+    identical(self, Driver { ..old self, form: old form, place: Place { page: 1, line: 1 } })
+  }
+
   if @held is not none { fail :job_open }
   if @is_busy { fail :busy }
 
@@ -192,11 +216,13 @@ pub fn Driver.load(edit self, line: Str, movement: Movement = :space(1)) fails L
     @is_busy and @interlock.line == line.trim_end().char_list() and @interlock.fired.size == 0
   }
 
+  claim if succeeds {
+    @feed_before == 0 and @form.moves_by(@place.line, movement, @feed_after)
+  }
+
   claim if fails { identical(self, old self) }
-  claim identical(@tracker, old @tracker) and identical(@bands, old @bands)
-  claim @interlock.flights == old @interlock.flights
-    and @interlock.machine == old @interlock.machine
-  claim @interlock.paper_rests_at == old @interlock.paper_rests_at
+  claim @knows_same_as(old self) and identical(@form, old @form) and @place == old @place
+  claim @held == old @held
 
   if @held is not none { fail :job_open }
   if @is_busy { fail :busy }
@@ -210,6 +236,36 @@ pub fn Driver.load(edit self, line: Str, movement: Movement = :space(1)) fails L
 // before the rest is printed. It's held until the next record is accepted or the job is ended, so
 // that the feed after it can be ordered with its last hammer.
 pub fn Driver.add_record(edit self, record: Str) fails LoadError {
+  spec given = Record(record)
+  claim fails
+    == (old @is_busy
+      or given.text.trim_end().char_count() > @interlock.machine.columns()
+      or not @form.allows(given.movement))
+  claim if fails { identical(self, old self) }
+  claim @knows_same_as(old self) and identical(@form, old @form) and @place == old @place
+  claim if succeeds {
+    @held is some(held)
+      and held.text == given.text.trim_end()
+      and held.unknown_control == given.unknown_control
+  }
+
+  // Its movement follows the record that it releases, and counts from where that will be printed.
+  claim if succeeds and old @held is some(released) and @held is some(held) {
+    from = @form.place_after(@place, released.feed_before)
+    @has_started(released)
+      and @form.moves_by(from.line, given.movement, @feed_after)
+      and held.feed_before == 0
+  }
+
+  claim if succeeds and old @held is none and @held is some(first) {
+    not @is_busy
+      and if given.movement == :stay {
+        first.feed_before == 0
+      } else {
+        @form.moves_by(@place.line - 1, given.movement, first.feed_before + 1)
+      }
+  }
+
   if @is_busy { fail :busy }
 
   Record { movement, unknown_control, text: rest } = Record(record)
@@ -228,6 +284,15 @@ pub fn Driver.add_record(edit self, record: Str) fails LoadError {
 
 // Starts the open job's last record, and follows it with one line.
 pub fn Driver.end_job(edit self) fails LoadError {
+  claim fails == old @is_busy
+  claim if succeeds and old @held is some(last) {
+    @has_started(last) and @feed_after == 1 and @held is none
+  } else {
+    identical(self, old self)
+  }
+
+  claim @knows_same_as(old self) and identical(@form, old @form) and @place == old @place
+
   if @is_busy { fail :busy }
 
   if @held.take() is some(held) { @start(held, 1) }
@@ -282,7 +347,10 @@ pub fn Driver.on_mark(edit self, mark: Mark) -> Report? uses Mechanism {
   // Nothing is printed unless the band is ready. That takes one of the driver's bands whose label
   // the marks have shown, at its own length, since they last stopped.
   claim @tracker.marks == old @tracker.marks + [mark] and identical(@bands, old @bands)
-  claim if Mechanism.fire called or result is not none { @status_at_last_mark is :ready(_) }
+  claim if Mechanism.fire called or Mechanism.advance_paper called or result is not none {
+    @status_at_last_mark is :ready(_)
+  }
+
   claim if @status_at_last_mark is :ready(id) {
     @tracker.shows_position(id, @tracker.slug()) and any band in @bands {
       band.id == id and @tracker.shows_revolution(id, band.slug_count, @tracker.measured_at.marks)
@@ -330,8 +398,29 @@ pub fn Driver.on_mark(edit self, mark: Mark) -> Report? uses Mechanism {
   }
 
   claim before Interlock.feed(_, _, now) { now == mark.at }
+
+  // Each of a line's two movements is one order, unless it's of no lines. The one before it is made
+  // once, and the one after it comes with its report.
+  spec next_feed = if old @feed_before > 0 { old @feed_before } else { old @feed_after }
+  claim before Mechanism.advance_paper(lines, _) { lines == next_feed and old @is_busy }
   claim Mechanism.advance_paper.calls.size
     == Int(if result is none { @feed_before != old @feed_before } else { old @feed_after > 0 })
+  claim @feed_before == 0 or @feed_before == old @feed_before
+  claim @feed_after == old @feed_after and @unknown_control == old @unknown_control
+  claim @held == old @held and identical(@form, old @form)
+
+  // The line is struck and reported between those two, and its place follows the feeds exactly.
+  claim before Mechanism.fire(_, _) {
+    old @feed_before == 0 and Mechanism.advance_paper never called
+  }
+
+  claim @form.row_of(@place)
+    == @form.row_of(old @place) + if Mechanism.advance_paper called { next_feed } else { 0 }
+  claim if result is some(report) {
+    old @feed_before == 0
+      and report.place == old @place
+      and report.unknown_control == @unknown_control
+  }
 
   // Only a loaded line is reported, and then it's done with.
   claim if result is none { @is_busy == old @is_busy } else { old @is_busy and not @is_busy }
