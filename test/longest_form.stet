@@ -1,0 +1,51 @@
+// Prints a long job on the longest form, with a stop on every line for all but one channel. Its
+// first line is overprinted 2,000 times in every column, and then it skips 2,000 whole pages.
+
+import ../bandprinter { Driver }
+import ../demo/shop
+import ../form { Form, Place, Stop }
+import ../machine { Mechanism }
+import ../simulator { Printer }
+
+const repeats = 2000
+
+fn wait(edit driver: Driver, edit printer: Printer, edit places: List<Place>) {
+  while driver.is_busy {
+    mark = printer.next_mark()
+    done = with Mechanism = edit printer { driver.on_mark(mark) }
+    if done is some(report) { places.push(report.place) }
+  }
+}
+
+fn main() {
+  var stops: List<Stop> = [Stop { channel: 12, line: 255 }]
+  for channel in 1..=11 {
+    for line in 1..=255 { stops.push(Stop { channel, line }) }
+  }
+
+  machine = shop.machine(power_limit: 8)
+  band = shop.bands()[0]
+  var driver = Driver(machine, [band]), printer = Printer(machine, band), places = List<Place>()
+  printer.allows_overprinting = true
+  driver.set_form(Form(255, stops))
+
+  line = "E".repeat(132)
+  for control in ("C" + "+".repeat(repeats) + "C".repeat(repeats) + "B").chars {
+    driver.add_record("{control}{line}")
+    wait(edit driver, edit printer, edit places)
+  }
+
+  driver.end_job()
+  wait(edit driver, edit printer, edit places)
+
+  expected = List.filled(repeats, Place { page: 1, line: 255 })
+    + List.filled_by(repeats + 1, i => Place { page: i + 1, line: 255 })
+    + [Place { page: repeats + 2, line: 1 }]
+  if places != expected { panic("a record was reported at the wrong place") }
+  if places.any(place => printer.paper[(place.page - 1) * 255 + place.line - 1] != line) {
+    panic("a record was misprinted")
+  }
+
+  if printer.letters_at(254, 131) != "E".repeat(repeats + 1) { panic("an overprint was lost") }
+  if printer.worst_feed_delay > 0s { panic("the paper waited for its movement") }
+}
