@@ -1,7 +1,8 @@
 # bandprinter
 A driver for a line printer whose letters circle on a steel band, and a simulated printer to run it
 on. It identifies the band from its timing marks, and fires each column's hammer as the right letter
-flies past, allowing for that hammer's flight time and for a shared power limit.
+flies past, allowing for that hammer's flight time and for a shared power limit. It prints plain
+lines, or a mainframe's reports on forms, by their carriage control.
 
 ## Using it
 Add the package with `stet add PATH shop/bandprinter`. This program prints a line on the simulator:
@@ -43,11 +44,22 @@ fn main() {
 | Call | What it does |
 |-|-|
 | `Driver(machine, bands)` | Takes every band that an operator might install. |
-| `load(line)` | Sets the next line. It fails if that's too long, or the last one isn't done. |
-| `on_mark(mark)` | Orders the hammers that are due, and returns a report when the line is done. Pass it every mark, even between lines. |
+| `load(line)`, `load(line, movement)` | Sets the next line, and the movement after it, which is one line by default. |
+| `add_record(record)`, `end_job()` | Print a job of records with carriage control. |
+| `set_form(form)` | Changes the form, and takes the paper to be at its page 1, line 1. Nothing moves. |
+| `on_mark(mark)` | Orders the hammers that are due, and returns a report when the line is done, with its page and line in `place`. Pass it every mark, even between lines. |
 | `status(now)` | Says which band is ready, or why none is. A line waits for as long as none is, so show this to the operator. |
 | `late_orders()` | Counts the orders that reached the hardware too late to fire. |
-| `doubtful_strikes(now)` | Counts the letters that a jolt or a missed mark may have spoiled after their hammers were ordered. When it rises, have the operator check the last two lines that aren't blank. At the end of a job, keep passing marks until the paper rests, and then read it. |
+| `doubtful_strikes(now)` | Counts the letters that a jolt or a missed mark may have spoiled after their hammers were ordered. When it rises, have the operator check the last two lines that aren't blank, with any overprints. When you've finished, keep passing marks until the paper rests, or until the hammers have cleared if the last line stayed, and then read it. |
+
+A call that's refused changes nothing, and fails with the reason:
+
+| Reason | What's refused | When |
+|-|-|-|
+| `job_open` | A line or a form | From a job's first record until its end |
+| `busy` | A line, a record, a job's end or a form | A line has been started, and not yet reported |
+| `too_long` | A line or a record | It has more characters than the printer has columns |
+| `no_stop(channel)` | A line or a record | It skips to a channel that has no stop on the form |
 
 demo/main.stet prints a short report through a missed mark. Build it with
 `stet build demo/main.stet -o tmp/demo`, and run `tmp/demo`.
@@ -57,6 +69,60 @@ the driver only orders what has to fire before the next one is overdue, so your 
 as `longest_gap` less the real gap to respond: 28 µs above. A slower host needs a longer
 `longest_gap`. The timer must never go back, so widen one that wraps. src/label.stet describes how
 the marks spell a band's id.
+
+## Forms and jobs
+A form has 1 to 255 lines, and each of channels 1 to 12 has stops at any of them, or none.
+`Form(length, stops)` fails for anything else. A driver starts at page 1, line 1 of
+`Form.default()`, which has 66 lines and one stop: channel 1, at line 1.
+
+A line's movement is `:stay`, `:space(n)` for 1 to 3 lines, or `:skip(channel)`. A skip goes to the
+channel's first stop after the current line, on the next page if need be. Each movement is one order
+to the hardware. After a line that stays, nothing moves, and the next is struck over it.
+
+A record's first character takes no column, and says how the paper moves *before* the rest is
+printed:
+
+| Control | Movement |
+|-|-|
+| A space, `0`, `-` | One, two or three lines. An empty record counts as a space. |
+| `+` | None |
+| `1` to `9`, `A`, `B`, `C` | A skip to channel 1 to 12 |
+| Any other | One line, and the report names it in `unknown_control` |
+
+With `import shop/bandprinter/form { Form, Stop }`, the program above can print a job by calling
+this:
+
+```stet
+fn print_statement(edit driver: Driver, edit printer: Printer) {
+  printer.allows_overprinting = true
+  driver.set_form(Form(10, [Stop { channel: 1, line: 1 }, Stop { channel: 12, line: 9 }]))
+  for record in ["1CLAIMS", "+------", "0POLICY 4471", "CTOTAL"] {
+    driver.add_record(record)
+    wait(edit driver, edit printer)
+  }
+
+  driver.end_job()
+  wait(edit driver, edit printer)
+}
+
+fn wait(edit driver: Driver, edit printer: Printer) {
+  while driver.is_busy {
+    mark = printer.next_mark()
+    done = with Mechanism = edit printer { driver.on_mark(mark) }
+    if done is some(report) { Console.print("{report.place}") }  // 1:1, 1:1, 1:3 and 1:9
+  }
+}
+```
+
+A record is held until the next is accepted or the job ends, so that the paper never waits for its
+movement. That alone doesn't make the printer busy. The last record is followed by one line. The
+first counts from the line before the paper's, but never goes back, so a space or `+` prints where
+the paper is, and `1` at a channel 1 stop wastes no page. Any feed before it has no report.
+
+The simulator takes its `feed_time` for a feed's first line, and its `slew_time` for each further
+one: 14 ms and 2 ms by default. It panics at a second strike in one place unless
+`allows_overprinting` is set. Its `paper` shows the first letter in each column, and
+`letters_at(row, column)` returns them all, in order.
 
 ## After a missed mark
 When a mark is late or early, the status is `searching`, and no hammer or feed is ordered. Printing
@@ -103,8 +169,9 @@ power is short a plan may not be the shortest possible.
 
 ## What's proved
 These are about the orders that the driver gives and the marks that it's passed. They take the
-machine's measurements and the bands' letters as true.
+machine's measurements and the bands' letters as true. Each record and each overprint is a line.
 - No more hammers are ever in flight at once than the power limit allows.
+- No hammer is fired until it has cleared from its own last strike.
 - No column is fired twice in a line, and a blank one is never fired. Nor is a letter that the
   identified band lacks.
 - When a line is reported as done, each of its characters was either fired exactly once or reported
@@ -121,9 +188,20 @@ machine's measurements and the bands' letters as true.
   expected one, and only after a single bad mark.
 - If the position was known before that mark, and the marks didn't stop, the band's label gives it
   again at once where it's expected. Anywhere else, it isn't even counted as the first of two.
-- The paper is fed once for each line, and not before every hammer has cleared and the feed before
-  has ended. The feed is ordered at the same mark as the line's last hammer, and waits for nothing
-  else. No hammer is set to fire before the last feed ends.
+- The paper is fed once for each movement, by that movement's number of lines, and not at all for
+  one that stays. A skip ends at the first of its channel's stops after the line it counts from.
+- No feed starts before every hammer has cleared and the feed before has ended. The feed after a
+  line is ordered at the same mark as its last hammer, and waits for nothing else. No hammer is set
+  to fire before the last feed ends.
+- However a line is interrupted, all of its hammers are ordered between the movement before it and
+  the one after. Its report has the page and line that the feeds before it have led to.
+- A record is started just when the next is accepted or the job ends, and is followed by the next
+  one's movement, or by one line. A job's first counts from the line before the paper's. Which
+  movement each control character stands for is only tested.
+- A line, a record, a job's end or a form is refused in just the cases in the table of reasons, and
+  then nothing changes. Which reason is given is only tested.
+- A form can be built just when its length, channels and lines are in range, and trying never
+  panics.
 - Only `on_mark` fires a hammer or moves the paper.
 
 A driver that never fired would keep all of those. They also stop at the sensor: they don't say that
@@ -149,6 +227,11 @@ orders, noisy sensors, jolts at and between marks, and band changes. They cover:
   label
 - that a band does get identified and lines do finish, within one revolution and a few marks when
   there's power to spare
+- that generated runs of lines, jobs, forms, refusals and faults give the same reports, feeds and
+  letters as a plain model, and that a job survives a missed or doubled mark at each of its marks
+- the default form, and that a new driver starts at its top
+- that an overprint doesn't wait for hammers that it doesn't use to clear, and with power to spare
+  takes a revolution and a few marks from when its own have
 - the table's lines a minute, to within 1%, and its worst cases, over 5,000 lines at each limit
 - lines at the corners of the limits on bands, pitches, power and times
 
