@@ -1,12 +1,13 @@
 # Notes
 
 ## Open questions
-- **When does the feed before a job's first record go?** It's taken to be held with its record, so
-  nothing moves until the second record is accepted or the job ends.
-- **What if a job starts after a line that stayed?** Its first record counts from the line before
-  the paper's as always, so with a space, or a skip to a stop on that line, it's struck over it.
-- **What if a job with no records is ended while the printer is busy?** It's refused as busy, like
-  any other end. Nothing changes either way.
+- **What if eject is pressed while a line is being printed?** The ticket wants its feed at the next
+  mark, but that would split the line or put it on another page, against rule 9. So the press is
+  accepted, and waits until the line is reported and its own movement is ordered. It counts from
+  there, so if that movement ends at a line 1, a whole blank page goes out.
+- **What if it's pressed after a late or early mark?** Rule 4 outranks the next mark too, so the
+  feed waits for the label. A band that's identified afresh ends that wait even if it can't be
+  printed with, because it's unknown, has the wrong length or is unsteady.
 
 ## Rules that must always hold
 Each record of a job counts as a line, and so does each overprint.
@@ -30,6 +31,8 @@ Each record of a job counts as a line, and so does each overprint.
 10. No hammer is fired until it has cleared from its own last strike.
 11. A movement is one order to the hardware, with its number of lines. Staying orders none.
 12. Each line gets one report, in order. Every refusal says why, and changes nothing.
+13. An eject leaves the paper at line 1 of a new page, by one feed.
+14. An eject strikes nothing, and has no report.
 
 ## Other rules
 - A band is first identified by two labels a revolution apart, so that its length is checked too.
@@ -71,6 +74,16 @@ Each record of a job counts as a line, and so does each overprint.
 - If there are several reasons to refuse, the first of these is given: a job is open, the printer is
   busy, the text is too long, the channel has no stop.
 
+### Ejects
+- An eject's feed is ordered at the first mark after the press at which no line is unreported and
+  rule 4 allows it. It needs no band to be ready, so it works before the first is identified.
+- That doesn't wait for the paper to rest or the hammers to clear. The feed is set to start when
+  they have.
+- The printer is busy from the press until the feed is ordered, so it can still be busy after a
+  line's report. Another press in that time adds nothing, and a later one ejects another page.
+- Only an open job refuses an eject. Once its end is accepted, so is an eject, which follows its
+  last record.
+
 ### Settled
 SPEC.md describes no particular printer, so these were decided here. The owner has accepted them.
 
@@ -102,3 +115,9 @@ SPEC.md describes no particular printer, so these were decided here. The owner h
   that it spoils isn't counted as doubtful.
 - **What do the timing marks look like?** There's one for each letter on the band, narrow or wide,
   and a run of them spells the band's number once in each revolution.
+- **When does the feed before a job's first record go?** It's held with its record, so nothing moves
+  until the second record is accepted or the job ends.
+- **What if a job starts after a line that stayed?** Its first record counts from the line before
+  the paper's as always, so with a space, or a skip to a stop on that line, it's struck over it.
+- **What if a job with no records is ended while the printer is busy?** It's refused as busy, like
+  any other end. Nothing changes either way.
