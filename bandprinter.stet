@@ -44,13 +44,13 @@ DuplicateBand is Shown {
   fn text(self) -> Text { "two bands have the id {@id}" }
 }
 
-// Why a line, a record, a job's end or a form was refused. A refusal changes nothing.
+// Why a line, a record, a job's end, a form or an eject was refused. A refusal changes nothing.
 pub type LoadError = busy | too_long | no_stop(Int) | job_open
 
 LoadError is Shown {
   fn text(self) -> Text {
     match self {
-      :busy => "the line before is still being printed"
+      :busy => "a line is still being printed, or a page is still to be ejected"
       :too_long => "the line has more characters than the printer has columns"
       :no_stop(channel) => "the form has no stop for channel {channel}"
       :job_open => "a job has been started, and not ended"
@@ -71,6 +71,10 @@ pub type Driver {
   landings: Landings,
   status_at_last_mark: Status = :searching,
   // Whether a line has been started, and not yet reported. A held record hasn't been started.
+  is_printing: Bool = false,
+  // Whether an eject has been accepted, and its feed not yet ordered.
+  is_ejecting: Bool = false,
+  // Whether it's doing either.
   pub readonly is_busy: Bool = false,
   form: Form = Form.default(),
   // Where the paper is, once the feeds that have been ordered are over.
@@ -92,10 +96,11 @@ pub type Driver {
   }
 
   claim @place.line <= @form.length
+  claim @is_busy == (@is_printing or @is_ejecting)
 
   // A plan is for the current line, on the band that's installed, from where that is now.
   claim if not @planner.strikes.is_empty() {
-    @is_busy and any band in @bands {
+    @is_printing and any band in @bands {
       @tracker.follows(band.id, band.slug_count) and @is_aimed_at(band)
     }
   }
@@ -143,7 +148,7 @@ spec fn Driver.knows_same_as(self, earlier: Driver) -> Bool {
 
 // Says that an entry is the current line, and that none of it has been struck.
 spec fn Driver.has_started(self, entry: Entry) -> Bool {
-  @is_busy
+  @is_printing
     and @interlock.line == entry.text.char_list()
     and @interlock.fired.size == 0
     and @feed_before == entry.feed_before
@@ -213,7 +218,7 @@ pub fn Driver.load(edit self, line: Str, movement: Movement = :space(1)) fails L
       or line.trim_end().char_count() > @interlock.machine.columns()
       or not @form.allows(movement))
   claim if succeeds {
-    @is_busy and @interlock.line == line.trim_end().char_list() and @interlock.fired.size == 0
+    @is_printing and @interlock.line == line.trim_end().char_list() and @interlock.fired.size == 0
   }
 
   claim if succeeds {
@@ -298,6 +303,16 @@ pub fn Driver.end_job(edit self) fails LoadError {
   if @held.take() is some(held) { @start(held, 1) }
 }
 
+// Takes the paper to line 1 of the next page, with one feed that's ordered at the next mark. If a
+// line is being printed, that and its movement go first. Until the feed is ordered, the printer is
+// busy, and another eject adds nothing.
+pub fn Driver.eject(edit self) fails LoadError {
+  if @held is not none { fail :job_open }
+
+  @is_ejecting = true
+  @is_busy = true
+}
+
 // Returns a line without the whitespace at its end, if that fits the printer.
 fn Driver.fit(self, line: Str) -> Text fails LoadError {
   text = line.trim_end()
@@ -316,11 +331,13 @@ fn Driver.start(edit self, entry: Entry, feed_after: Distance) {
   @feed_before = entry.feed_before
   @feed_after = feed_after
   @unknown_control = entry.unknown_control
+  @is_printing = true
   @is_busy = true
 }
 
 // Call this for every mark, even between lines. Returns a report once the line's last hammer and
-// any paper feed have been ordered, and the next line can then be loaded.
+// any paper feed have been ordered, and the next line can then be loaded, unless an eject is
+// waiting.
 pub fn Driver.on_mark(edit self, mark: Mark) -> Report? uses Mechanism {
   claim never uses Mechanism except [Interlock.fire, Interlock.feed]
   claim never uses Mechanism except [Driver.fire_due_hammers, Interlock.feed]
@@ -439,7 +456,10 @@ pub fn Driver.on_mark(edit self, mark: Mark) -> Report? uses Mechanism {
   }
 
   @status_at_last_mark = :ready(position.band_id)
-  if not @is_busy { return none }
+  if not @is_printing {
+    if @is_ejecting { @feed_out_page(mark.at) }
+    return none
+  }
 
   @steps_moved += @interlock.machine.slug_pitch
 
@@ -488,11 +508,20 @@ pub fn Driver.on_mark(edit self, mark: Mark) -> Report? uses Mechanism {
     return none
   }
 
-  @is_busy = false
+  @is_printing = false
+  @is_busy = @is_ejecting
   missing = @interlock.letters_left()
   report = Report { place: @place, missing, unknown_control: @unknown_control }
   @move_paper(@feed_after, mark.at)
   report
+}
+
+fn Driver.feed_out_page(edit self, now: Timestamp) {
+  proved require not @is_printing
+
+  @move_paper(@form.distance_to_next_page(@place.line), now)
+  @is_ejecting = false
+  @is_busy = false
 }
 
 fn Driver.move_paper(edit self, lines: Distance, now: Timestamp) {
@@ -516,7 +545,7 @@ fn locate(edit tracker: Tracker, mark: Mark, bands: [Band]) -> (Position, Size) 
 // Plans the columns that are left. The plan starts after the next mark, so the time that it takes
 // to make delays no hammer.
 fn Driver.plan(edit self, installed: Size, position: Position) {
-  proved require @is_busy and @feed_before == 0 and @is_at(installed, position)
+  proved require @is_printing and @feed_before == 0 and @is_at(installed, position)
 
   is_still_at = max(@interlock.paper_rests_at, @interlock.last_strike_at)
   wait = max(is_still_at - position.at, @tracker.longest_gap)

@@ -76,6 +76,13 @@ pub fn Form.place_after(self, place: Place, lines: Distance) -> Place {
   Place { page: place.page + lines_above / @length, line: lines_above % @length + 1 }
 }
 
+// Returns how far it is from a line to line 1 of the next page.
+pub fn Form.distance_to_next_page(self, from: LineCount) -> LineCount {
+  require from <= @length
+
+  @length - from + 1
+}
+
 // Says that a movement isn't a skip to a channel with no stop.
 pub spec fn Form.allows(self, movement: Movement) -> Bool {
   :skip(channel) = movement else return true

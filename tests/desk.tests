@@ -95,6 +95,21 @@ pub fn Desk.end_job(edit self) {
   @wait()
 }
 
+pub fn Desk.eject(edit self) {
+  @rig.driver.eject()
+  @wait()
+}
+
+// Runs until the band is ready, and the paper and the hammers are at rest.
+pub fn Desk.rest(edit self) {
+  @wait()
+  cleared_at = @orders.firings.map(firing => @clears_at(firing)).max() else 0s
+  while @rig.printer.now < max(cleared_at, @rig.printer.paper_rests_at)
+      or @rig.driver.status(@rig.printer.now) is not :ready(_) {
+    @step()
+  }
+}
+
 pub fn Desk.print_job(edit self, records: [Str]) {
   for record in records { @add_record(record) }
   @end_job()
