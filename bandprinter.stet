@@ -304,8 +304,8 @@ pub fn Driver.end_job(edit self) fails LoadError {
 }
 
 // Takes the paper to line 1 of the next page, with one feed that's ordered at the next mark. If a
-// line is being printed, that and its movement go first. Until the feed is ordered, the printer is
-// busy, and another eject adds nothing.
+// line is being printed, that and its movement go first, and after a late or early mark it waits
+// for the label. Until the feed is ordered, the printer is busy, and another eject adds nothing.
 pub fn Driver.eject(edit self) fails LoadError {
   if @held is not none { fail :job_open }
 
@@ -452,12 +452,15 @@ pub fn Driver.on_mark(edit self, mark: Mark) -> Report? uses Mechanism {
     // The interlock still knows which columns are left, so the line can be resumed.
     @status_at_last_mark = status
     @planner.clear()
+
+    // An eject aims at nothing, so it needs no band. But no feed may follow a late or early mark.
+    if not @tracker.is_recovering { @eject_if_due(mark.at) }
     return none
   }
 
   @status_at_last_mark = :ready(position.band_id)
   if not @is_printing {
-    if @is_ejecting { @feed_out_page(mark.at) }
+    @eject_if_due(mark.at)
     return none
   }
 
@@ -516,8 +519,8 @@ pub fn Driver.on_mark(edit self, mark: Mark) -> Report? uses Mechanism {
   report
 }
 
-fn Driver.feed_out_page(edit self, now: Timestamp) {
-  proved require not @is_printing
+fn Driver.eject_if_due(edit self, now: Timestamp) {
+  if @is_printing or not @is_ejecting { return }
 
   @move_paper(@form.distance_to_next_page(@place.line), now)
   @is_ejecting = false

@@ -64,6 +64,8 @@ pub type Tracker {
   pub readonly last_mark_at: Timestamp? = none,
   // How many marks have come since the last one that was missed or false.
   pub readonly unbroken_marks: Size = 0,
+  // Whether a mark has been late or early, and the position hasn't been known since.
+  pub readonly is_recovering: Bool = false,
   widths: u64 = 0,
   recent_marks: [Timestamp; speed_gaps] = [0s; speed_gaps],
   // How many more even gaps in a row it takes to make up for the latest uneven one.
@@ -261,6 +263,7 @@ pub fn Tracker.observe(edit self, mark: Mark) -> Position? {
     if @has_stopped(mark.at) or @since_label is none { @revolution = none }
     is_late = @is_overdue(mark.at)
     @bad_mark = @since_label.map(count => BadMark { is_late, marks_before: count.marks })
+    @is_recovering = @last_mark_at is not none  // The very first mark is neither late nor early.
     @unbroken_marks = 0
     @since_label = none
   }
@@ -321,6 +324,7 @@ pub fn Tracker.observe(edit self, mark: Mark) -> Position? {
     return none
   }
 
+  @is_recovering = false
   Position {
     band_id: count.band_id,
     slug_count: revolution.marks,

@@ -30,7 +30,15 @@ Orders is Mechanism {
   }
 }
 
-pub data Desk { machine: Machine, rig: Rig, orders: Orders = Orders {}, reports: List<Report> = [] }
+pub data Desk {
+  machine: Machine,
+  rig: Rig,
+  orders: Orders = Orders {},
+  reports: List<Report> = [],
+  last_mark_at: Timestamp? = none,
+  // Whether the status has been `searching` ever since a mark that was late or early.
+  awaits_label: Bool = false,
+}
 
 pub fn readme_machine() -> Machine {
   Machine { ..machine_with(132, 8), flight_times: List.filled(132, Span(1200us)) }
@@ -54,7 +62,8 @@ pub fn Desk.on_short_form() -> Desk {
   desk
 }
 
-// Passes on one mark, and expects no feed to be ordered at it unless the band is ready.
+// Passes on one mark. It expects no feed to be ordered while a label is awaited, and none but an
+// eject's unless the band is ready.
 pub fn Desk.step(edit self) {
   feeds = @orders.feeds.size
   mark = @rig.printer.next_mark()
@@ -63,7 +72,16 @@ pub fn Desk.step(edit self) {
   }
 
   if done is some(report) { @reports.push(report) }
-  if @orders.feeds.size > feeds { expect @rig.driver.status(mark.at) is :ready(_) }
+  status = @rig.driver.status(mark.at)
+  is_bad = @last_mark_at is some(last)
+    and not (@machine.shortest_gap <= mark.at - last <= @machine.longest_gap)
+  @last_mark_at = mark.at
+  @awaits_label = is_bad or (@awaits_label and status == :searching)
+  if @orders.feeds.size == feeds { return }
+
+  // A line's feed either comes with its report, or leaves it still to be printed.
+  is_eject = done is none and not @rig.driver.is_busy
+  expect not @awaits_label and (is_eject or status is :ready(_))
 }
 
 pub fn Desk.wait(edit self) {

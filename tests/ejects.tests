@@ -1,5 +1,8 @@
+import ../band { Band }
+import ../bandprinter { Status }
 import ../form { Form, Movement, Stop }
 import ../machine { Machine }
+import ../simulator { Fault, Motion }
 import ./desk { Desk, readme_machine }
 
 type Step = line(Text) | line_with(Text, Movement) | job(Text) | eject
@@ -150,4 +153,88 @@ test "an eject just after a job's end follows its last record, and both of its f
   desk.eject()
   desk.print_job([" B"])
   expect desk.places() == "1:3 2:1" and desk.feeds() == [2, 1, 63, 1]
+}
+
+fn status_of(desk: Desk) -> Status { desk.rig.driver.status(desk.rig.printer.now) }
+
+test "an eject doesn't wait for the first band to be identified" {
+  var desk = Desk()
+  for _ in 0..each(0, 1, 200) { desk.step() }
+  eject_at_next_mark(edit desk)
+  expect status_of(desk) == :searching
+
+  desk.print_plain("A")
+  expect desk.places() == "2:1" and desk.feeds() == [66, 1]
+}
+
+test "an eject doesn't wait for a noisy band to be steady" {
+  var desk = Desk(Machine { ..readme_machine(), sensor_jitter: 20us })
+  while status_of(desk) == :searching { desk.step() }
+  eject_at_next_mark(edit desk)
+  expect status_of(desk) == :unsteady(48) and desk.feeds() == [66]
+}
+
+test "an eject doesn't wait for a band that was lost by misreading, with every mark on time" {
+  var desk = after([])
+  while status_of(desk) != :searching {
+    desk.rig.printer.inject(:misread)
+    desk.step()
+  }
+
+  eject_at_next_mark(edit desk)
+  expect status_of(desk) == :searching and desk.feeds() == [66]
+}
+
+// Expects nothing to be fed for as long as the status is `searching`, and the page to go out at the
+// mark that ends that.
+fn expect_eject_at_label(edit desk: Desk) {
+  feeds = desk.orders.feeds.size
+  desk.step()
+  expect status_of(desk) == :searching
+  while status_of(desk) == :searching {
+    expect desk.rig.driver.is_busy and desk.orders.feeds.size == feeds
+    desk.rig.driver.eject()
+    desk.step()
+  }
+
+  expect not desk.rig.driver.is_busy and desk.orders.feeds.size == feeds + 1
+}
+
+test "after a late or early mark, an eject waits for the label" {
+  var desk = each(Desk(), after([]))
+  desk.step()
+  desk.rig.printer.inject(each(Fault.missed, Fault.doubled))
+  for _ in 0..each(0, 1, 10) { desk.step() }
+  desk.rig.driver.eject()
+  expect_eject_at_label(edit desk)
+
+  desk.print_plain("A")
+  expect desk.places() == "2:1" and desk.feeds() == [66, 1]
+}
+
+test "after a change of band, an eject waits until that's identified, even if it can't print" {
+  (id, status) = each((u8(7), Status.unknown_band(7)), (u8(48), Status.wrong_length(48)))
+  var desk = after([:line("A")])
+  desk.rig.printer.change_band(Band(id, "Z".repeat(30)))
+  desk.rig.driver.eject()
+  expect_eject_at_label(edit desk)
+  expect status_of(desk) == status
+
+  eject_at_next_mark(edit desk)
+  expect desk.feeds() == [1, 65, 66]
+}
+
+test "an eject never goes out on a band that's too slow or too fast, once its marks show that" {
+  var desk = Desk(motion: Motion { gap: each(490us, 580us) })
+  desk.step()
+  desk.rig.driver.eject()
+  for _ in 0..1000 { desk.step() }
+  expect desk.rig.driver.is_busy and desk.feeds().is_empty()
+}
+
+test "an eject doesn't overtake a line that's waiting for the band" {
+  var desk = Desk()
+  desk.rig.driver.load("A")
+  desk.eject()
+  expect desk.places() == "1:1" and desk.feeds() == [1, 65] and desk.rig.printer.paper[0] == "A"
 }
