@@ -1,5 +1,5 @@
-// Runs the driver beside a plain model of forms and jobs, which moves the paper a line at a time
-// and prints each line as soon as it's accepted. Calls come at any moment, and among faults.
+// Runs the driver beside a plain model of forms, jobs and ejects, which moves the paper a line at a
+// time and obeys each call as soon as it's accepted. Calls come at any moment, and among faults.
 
 import ../bandprinter { LoadError }
 import ../form { Form, Movement, Stop }
@@ -21,7 +21,15 @@ data Model {
   is_in_job: Bool = false,
   feeds: List<Int> = [],
   printed: List<Printed> = [],
+  // How many feeds there were, once the latest eject had been made.
+  feeds_at_eject: Size = 0,
 }
+
+fn Model.is_printing(self, desk: Desk) -> Bool {
+  desk.reports.size < @printed.size - Int(@is_in_job)
+}
+
+fn Model.is_ejecting(self, desk: Desk) -> Bool { desk.orders.feeds.size < @feeds_at_eject }
 
 // Returns why a line would be refused, by a printer that's free to take one.
 fn Model.objection(self, text: Str, movement: Movement) -> LoadError? {
@@ -35,14 +43,30 @@ fn Model.move(edit self, movement: Movement, head_start: Int = 0) {
   var lines = 0
   while not @has_arrived(movement, head_start + lines) {
     lines += 1
-    @line += 1
-    if @line > @length {
-      @page += 1
-      @line = 1
-    }
+    @next_line()
   }
 
   if lines > 0 { @feeds.push(lines) }
+}
+
+fn Model.eject(edit self) {
+  page = @page
+  var lines = 0
+  while @page == page {
+    lines += 1
+    @next_line()
+  }
+
+  @feeds.push(lines)
+  @feeds_at_eject = @feeds.size
+}
+
+fn Model.next_line(edit self) {
+  @line += 1
+  if @line > @length {
+    @page += 1
+    @line = 1
+  }
 }
 
 fn Model.has_arrived(self, movement: Movement, moved: Int) -> Bool {
@@ -81,7 +105,13 @@ type Channel = Int where it is 1 | 2 | 12
 type Holes = List<(Channel, u8)> where it.size <= 6
 type Rebound = Int where 1 <= it <= 30_000
 type Few = u16 where 1 <= it <= 3
-type Call = load(Words, Control) | add_record(Control, Words) | end_job | set_form(Length, Holes)
+
+type Call =
+  | load(Words, Control)
+  | add_record(Control, Words)
+  | end_job
+  | set_form(Length, Holes)
+  | eject
 
 // After its call, a turn runs for some marks, meets any fault, and may then wait for the printer.
 data Turn { call: Call, marks: u8, fault: Fault?, latency: u8, is_hasty: Bool }
@@ -94,7 +124,8 @@ fn refusal(call: fn() fails LoadError) -> LoadError? {
 
 // Makes a call on both the driver and the model, and expects the same answer.
 fn make(call: Call, edit desk: Desk, edit model: Model) {
-  is_busy = desk.reports.size < model.printed.size - Int(model.is_in_job)
+  is_ejecting = model.is_ejecting(desk)
+  is_busy = model.is_printing(desk) or is_ejecting
   busy: LoadError? = if is_busy { :busy } else { none }
   in_use: LoadError? = if model.is_in_job { :job_open } else { busy }
   edit driver = desk.rig.driver
@@ -128,10 +159,22 @@ fn make(call: Call, edit desk: Desk, edit model: Model) {
       expect refusal(() => driver.set_form(form)) == in_use
       if in_use is none { model = Model { ..model, length, stops, page: 1, line: 1 } }
     }
+    :eject => {
+      expected: LoadError? = if model.is_in_job { :job_open } else { none }
+      expect refusal(() => driver.eject()) == expected
+      if expected is none and not is_ejecting { model.eject() }
+    }
   }
 }
 
-test "any run of lines, jobs, forms and faults comes out as the plain model says" (
+// Passes on one mark, and expects it to order an eject that has nothing to wait for.
+fn step(edit desk: Desk, model: Model) {
+  was_printing = model.is_printing(desk)
+  desk.step()
+  expect not model.is_ejecting(desk) or was_printing or desk.awaits_label
+}
+
+test "any run of lines, jobs, forms, ejects and faults comes out as the plain model says" (
   length: Length,
   holes: Holes,
   turns: Turns,
@@ -145,7 +188,7 @@ test "any run of lines, jobs, forms and faults comes out as the plain model says
   for turn in turns {
     make(turn.call, edit desk, edit model)
     desk.rig.printer.latency = Int(turn.latency) * 1us
-    for _ in 0..turn.marks { desk.step() }
+    for _ in 0..turn.marks { step(edit desk, model) }
     desk.rig.printer.latency = 0s
     if turn.fault is some(fault) { desk.rig.printer.inject(fault) }
     if not turn.is_hasty { desk.wait() }
