@@ -165,6 +165,8 @@ pub fn Driver.new(machine: Machine, bands: [Band]) -> Driver fails DuplicateBand
     result.interlock.machine == machine and identical(result.bands, bands)
   }
 
+  claim if succeeds { not result.is_busy and not result.tracker.is_recovering }
+
   for i, band in bands {
     if bands[..i].any(other => other.id == band.id) { fail DuplicateBand { id: band.id } }
   }
@@ -227,7 +229,7 @@ pub fn Driver.load(edit self, line: Str, movement: Movement = :space(1)) fails L
 
   claim if fails { identical(self, old self) }
   claim @knows_same_as(old self) and identical(@form, old @form) and @place == old @place
-  claim @held == old @held
+  claim @held == old @held and @is_ejecting == old @is_ejecting
 
   if @held is not none { fail :job_open }
   if @is_busy { fail :busy }
@@ -248,6 +250,7 @@ pub fn Driver.add_record(edit self, record: Str) fails LoadError {
       or not @form.allows(given.movement))
   claim if fails { identical(self, old self) }
   claim @knows_same_as(old self) and identical(@form, old @form) and @place == old @place
+  claim @is_ejecting == old @is_ejecting
   claim if succeeds {
     @held is some(held)
       and held.text == given.text.trim_end()
@@ -297,6 +300,7 @@ pub fn Driver.end_job(edit self) fails LoadError {
   }
 
   claim @knows_same_as(old self) and identical(@form, old @form) and @place == old @place
+  claim @is_ejecting == old @is_ejecting
 
   if @is_busy { fail :busy }
 
@@ -307,6 +311,12 @@ pub fn Driver.end_job(edit self) fails LoadError {
 // line is being printed, that and its movement go first, and after a late or early mark it waits
 // for the label. Until the feed is ordered, the printer is busy, and another eject adds nothing.
 pub fn Driver.eject(edit self) fails LoadError {
+  claim fails == (old @held is not none)
+  claim if fails or old @is_ejecting { identical(self, old self) }
+  claim if succeeds {
+    identical(self, Driver { ..old self, is_ejecting: true, is_busy: true })
+  }
+
   if @held is not none { fail :job_open }
 
   @is_ejecting = true
@@ -361,10 +371,31 @@ pub fn Driver.on_mark(edit self, mark: Mark) -> Report? uses Mechanism {
     unbroken_marks >= label.size and at <= mark.at + old @interlock.machine.longest_gap
   }
 
+  // No feed follows such a mark, not even an eject's, until the marks show where a band is again.
+  spec is_bad = old @tracker.last_mark_at is not none and not gap_is_right
+  claim @tracker.is_recovering
+    == (@status_at_last_mark == :searching and (is_bad or old @tracker.is_recovering))
+  claim if @status_at_last_mark != :searching { @tracker.shows_band() }
+  claim if @tracker.is_recovering { Mechanism.advance_paper never called }
+
+  // An eject only waits for that, and for a line. Then one feed takes the paper to a new page.
+  spec is_eject_next = old @is_ejecting and not old @is_printing
+  claim @is_ejecting == if is_eject_next { @tracker.is_recovering } else { old @is_ejecting }
+  claim if is_eject_next and not @tracker.is_recovering {
+    Mechanism.advance_paper.calls.size == 1
+      and @place.page == old @place.page + 1
+      and @place.line == 1
+  }
+
+  // Without a line, as for an eject, nothing is struck or reported.
+  claim if not old @is_printing { Mechanism.fire never called and result is none }
+
   // Nothing is printed unless the band is ready. That takes one of the driver's bands whose label
   // the marks have shown, at its own length, since they last stopped.
   claim @tracker.marks == old @tracker.marks + [mark] and identical(@bands, old @bands)
-  claim if Mechanism.fire called or Mechanism.advance_paper called or result is not none {
+  claim if Mechanism.fire called
+      or (Mechanism.advance_paper called and not is_eject_next)
+      or result is not none {
     @status_at_last_mark is :ready(_)
   }
 
@@ -418,10 +449,15 @@ pub fn Driver.on_mark(edit self, mark: Mark) -> Report? uses Mechanism {
 
   // Each of a line's two movements is one order, unless it's of no lines. The one before it is made
   // once, and the one after it comes with its report.
-  spec next_feed = if old @feed_before > 0 { old @feed_before } else { old @feed_after }
+  spec line_feed = if old @feed_before > 0 { old @feed_before } else { old @feed_after }
+  spec next_feed = if old @is_printing { line_feed } else { old @form.length + 1 - old @place.line }
   claim before Mechanism.advance_paper(lines, _) { lines == next_feed and old @is_busy }
-  claim Mechanism.advance_paper.calls.size
-    == Int(if result is none { @feed_before != old @feed_before } else { old @feed_after > 0 })
+  claim if not is_eject_next {
+    Mechanism.advance_paper.calls.size
+      == Int(if result is none { @feed_before != old @feed_before } else { old @feed_after > 0 })
+  }
+
+  claim if not old @is_printing { @feed_before == old @feed_before }
   claim @feed_before == 0 or @feed_before == old @feed_before
   claim @feed_after == old @feed_after and @unknown_control == old @unknown_control
   claim @held == old @held and identical(@form, old @form)
@@ -440,7 +476,11 @@ pub fn Driver.on_mark(edit self, mark: Mark) -> Report? uses Mechanism {
   }
 
   // Only a loaded line is reported, and then it's done with.
-  claim if result is none { @is_busy == old @is_busy } else { old @is_busy and not @is_busy }
+  claim if result is none {
+    @is_printing == old @is_printing
+  } else {
+    old @is_printing and not @is_printing
+  }
 
   if @tracker.last_mark_at is some(previous) and @tracker.is_on_time(mark.at) {
     @landings.check(previous, mark.at)

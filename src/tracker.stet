@@ -180,6 +180,14 @@ pub spec fn Tracker.shows_label_in_place(self, id: u8, slug_count: Int) -> Bool 
       and @expects_label(end, slug_count))
 }
 
+// Says that the marks have identified some band, and show where it is now.
+pub spec fn Tracker.shows_band(self) -> Bool {
+  @revolution is some(count)
+    and @shows_position(count.band_id, @slug())
+    and @shows_revolution(count.band_id, count.marks, @measured_at.marks)
+    and @shows_label_in_place(count.band_id, count.marks)
+}
+
 // The slug that's in front of column 0, if the position is known.
 pub spec fn Tracker.slug(self) -> Int { @since_label?.marks else 0 }
 
@@ -225,6 +233,9 @@ pub fn Tracker.observe(edit self, mark: Mark) -> Position? {
       and @shows_revolution(position.band_id, position.slug_count, @measured_at.marks)
   }
 
+  spec is_bad = old @last_mark_at is not none and not (old self).is_on_time(mark.at)
+  claim @is_recovering == (result is none and (is_bad or old @is_recovering))
+
   // From one known position to the next, it's the same band, and it has moved by one slug.
   claim if result is some(position) {
     every id: u8 {
@@ -263,7 +274,7 @@ pub fn Tracker.observe(edit self, mark: Mark) -> Position? {
     if @has_stopped(mark.at) or @since_label is none { @revolution = none }
     is_late = @is_overdue(mark.at)
     @bad_mark = @since_label.map(count => BadMark { is_late, marks_before: count.marks })
-    @is_recovering = @last_mark_at is not none  // The very first mark is neither late nor early.
+    if @last_mark_at is not none { @is_recovering = true }  // The very first mark isn't a bad one.
     @unbroken_marks = 0
     @since_label = none
   }
