@@ -47,6 +47,7 @@ fn main() {
 | `load(line)`, `load(line, movement)` | Sets the next line, and the movement after it, which is one line by default. |
 | `add_record(record)`, `end_job()` | Print a job of records with carriage control. |
 | `set_form(form)` | Changes the form, and takes the paper to be at its page 1, line 1. Nothing moves. |
+| `eject()` | Takes the paper to line 1 of the next page, so that the operator can tear this one off. |
 | `on_mark(mark)` | Orders the hammers that are due, and returns a report when the line is done, with its page and line in `place`. Pass it every mark, even between lines. |
 | `status(now)` | Says which band is ready, or why none is. A line waits for as long as none is, so show this to the operator. |
 | `late_orders()` | Counts the orders that reached the hardware too late to fire. |
@@ -56,8 +57,8 @@ A call that's refused changes nothing, and fails with the reason:
 
 | Reason | What's refused | When |
 |-|-|-|
-| `job_open` | A line or a form | From a job's first record until its end |
-| `busy` | A line, a record, a job's end or a form | A line has been started, and not yet reported |
+| `job_open` | A line, a form or an eject | From a job's first record until its end |
+| `busy` | A line, a record, a job's end or a form | A line has been started, and not yet reported, or an eject's feed hasn't been ordered yet |
 | `too_long` | A line or a record | It has more characters than the printer has columns |
 | `no_stop(channel)` | A line or a record | It skips to a channel that has no stop on the form |
 
@@ -123,6 +124,22 @@ The simulator takes its `feed_time` for a feed's first line, and its `slew_time`
 one: 14 ms and 2 ms by default. It panics at a second strike in one place unless
 `allows_overprinting` is set. Its `paper` shows the first letter in each column, and
 `letters_at(row, column)` returns them all, in order.
+
+## Ejecting the page
+Call `eject()` when the panel's button is pressed, and keep passing marks. It takes the paper to
+line 1 of the next page, whatever stops the form has, and from line 1 that's a whole page. It's one
+feed, with no strike and no report. A line that stayed goes out with its page, and later lines and
+jobs count from the new place. Only an open job refuses it.
+
+The feed is ordered at the next mark, even if no band is ready, and starts once the hammers have
+cleared and the paper is at rest. Two things make the order wait:
+- A line that's been started is printed first, and its own movement is made. The eject counts from
+  there. So check `is_busy` before the next line, even after a report.
+- After a late or early mark, it waits for as long as the status is `searching`.
+
+The printer is busy from the press until the feed is ordered, and another press in that time adds
+nothing. That's usually less than a millisecond, so debounce the button. Each later press ejects
+another page, even if the paper is still moving, and your `Mechanism` has to queue those feeds.
 
 ## After a missed mark
 When a mark is late or early, the status is `searching`, and no hammer or feed is ordered. Printing
@@ -193,13 +210,18 @@ machine's measurements and the bands' letters as true. Each record and each over
 - No feed starts before every hammer has cleared and the feed before has ended. The feed after a
   line is ordered at the same mark as its last hammer, and waits for nothing else. No hammer is set
   to fire before the last feed ends.
+- An eject leaves the paper at line 1 of the next page, by one feed. It strikes nothing, and has no
+  report.
+- That feed is ordered at the first mark after the press, unless a line is unreported or the band's
+  position hasn't been known since a late or early mark. Then it's ordered at the first mark when
+  neither is so. Until then the printer is busy, and another press changes nothing.
 - However a line is interrupted, all of its hammers are ordered between the movement before it and
   the one after. Its report has the page and line that the feeds before it have led to.
 - A record is started just when the next is accepted or the job ends, and is followed by the next
   one's movement, or by one line. A job's first counts from the line before the paper's. Which
   movement each control character stands for is only tested.
-- A line, a record, a job's end or a form is refused in just the cases in the table of reasons, and
-  then nothing changes. Which reason is given is only tested.
+- A line, a record, a job's end, a form or an eject is refused in just the cases in the table of
+  reasons, and then nothing changes. Which reason is given is only tested.
 - A form can be built just when its length, channels and lines are in range, and trying never
   panics.
 - Only `on_mark` fires a hammer or moves the paper.
@@ -227,8 +249,10 @@ orders, noisy sensors, jolts at and between marks, and band changes. They cover:
   label
 - that a band does get identified and lines do finish, within one revolution and a few marks when
   there's power to spare
-- that generated runs of lines, jobs, forms, refusals and faults give the same reports, feeds and
-  letters as a plain model, and that a job survives a missed or doubled mark at each of its marks
+- that generated runs of lines, jobs, forms, ejects, refusals and faults give the same reports,
+  feeds and letters as a plain model, and that a job survives a missed or doubled mark at each of
+  its marks
+- that an eject at any mark of a line doesn't change when that line is struck or fed
 - the default form, and that a new driver starts at its top
 - that an overprint doesn't wait for hammers that it doesn't use to clear, and with power to spare
   takes a revolution and a few marks from when its own have

@@ -49,6 +49,7 @@ pub port Mechanism {
   fire(column: Column, at: Timestamp) -> Bool
 
   // Feeds this many lines in one movement, starting at `at`, or at once if that time has passed.
-  // Returns the time by which the paper will be at rest again.
+  // Returns the time by which the paper will be at rest again. Earlier feeds may still be waiting
+  // to start, but `at` is never before they end.
   advance_paper(lines: LineCount, at: Timestamp) -> Timestamp
 }
