@@ -185,49 +185,70 @@ The driver itself takes 15 to 20 µs of processor time for a line. Its planner i
 power is short a plan may not be the shortest possible.
 
 ## What's proved
-These are about the orders that the driver gives and the marks that it's passed. They take the
-machine's measurements and the bands' letters as true. Each record and each overprint is a line.
+These rules are about the orders that the driver gives, for the marks that it's passed. Each record
+and each overprint counts as a line.
+
+**Hammers and letters**
 - No more hammers are ever in flight at once than the power limit allows.
 - No hammer is fired until it has cleared from its own last strike.
 - No column is fired twice in a line, and a blank one is never fired. Nor is a letter that the
   identified band lacks.
-- When a line is reported as done, each of its characters was either fired exactly once or reported
-  as missing, and one is only reported if the identified band lacks it.
+- When a line is reported as done, each character but a space was either fired exactly once or
+  reported as missing. One is only reported if the identified band lacks it.
 - The index has exactly the slugs that carry each letter. Each hammer is timed to land as one of its
   letter's slugs is in front of its column, if the band keeps the mean speed of its last 16 gaps.
-- Nothing is printed unless the marks have spelled the identified band's label twice, its own length
-  apart, with no other label and no late or early mark in between. Since then, they haven't stopped
-  for more than twice the longest gap.
-- The band's position is counted from the latest whole label, and no mark has been late or early
-  since that began. No hammer is ever set to fire after the next mark would be overdue.
-- After a late or early mark, no hammer or feed is ordered until the band's label has ended where
-  it's expected, or the band has been identified afresh. Only the first whole label can be the
-  expected one, and only after a single bad mark.
-- If the position was known before that mark, and the marks didn't stop, the band's label gives it
-  again at once where it's expected. Anywhere else, it isn't even counted as the first of two.
+- No hammer is ever set to fire after the next mark would be overdue.
+
+**Knowing the band**
+- Nothing is printed until the band is identified. That takes its label twice, a revolution apart,
+  with no other label and no late or early mark in between. If the marks stop for more than twice
+  the longest gap, it has to be identified afresh.
+- The band's position is counted from the latest whole label, and is only used if no mark has been
+  late or early since that label began.
+- After a late or early mark, no hammer or feed is ordered until the position is found again. The
+  next whole label only finds it if it's the band's own, ends where it's expected, and follows no
+  second bad mark. Otherwise the band has to be identified afresh, and its own label in the wrong
+  place doesn't count toward that.
+
+**Paper and jobs**
 - The paper is fed once for each movement, by that movement's number of lines, and not at all for
-  one that stays. A skip ends at the first of its channel's stops after the line it counts from.
-- No feed starts before every hammer has cleared and the feed before has ended. The feed after a
-  line is ordered at the same mark as its last hammer, and waits for nothing else. No hammer is set
-  to fire before the last feed ends.
-- An eject leaves the paper at line 1 of the next page, by one feed. It strikes nothing, and has no
-  report.
-- That feed is ordered at the first mark after the press, unless a line is unreported or the band's
-  position hasn't been known since a late or early mark. Then it's ordered at the first mark when
-  neither is so. Until then the printer is busy, and another press changes nothing.
+  one that stays. A skip ends at its channel's next stop.
+- No feed starts before every hammer has cleared and the feed before has ended, and once it's
+  ordered, it waits for nothing else. No hammer is set to fire before the last feed ends.
+- The feed after a line is ordered along with its last hammer. The exception is a band change that
+  leaves the rest of the line missing, when the feed waits for the new band.
 - However a line is interrupted, all of its hammers are ordered between the movement before it and
   the one after. Its report has the page and line that the feeds before it have led to.
-- A record is started just when the next is accepted or the job ends, and is followed by the next
-  one's movement, or by one line. A job's first counts from the line before the paper's. Which
-  movement each control character stands for is only tested.
+- A record is started just when the next is accepted or the job ends. It's followed by the next
+  one's movement, or by one line if it's the last. A job's first record counts its movement from
+  the line before the paper's, and never goes back.
+
+**Ejects**
+- An eject takes the paper to line 1 of the next page, by one feed. It strikes nothing, and has no
+  report.
+- That feed is ordered at the first mark after the press. It only waits for a line that's still to
+  be reported, or for the position to be found again after a late or early mark.
+- Until it's ordered, the printer is busy, and another press changes nothing.
+
+**Calls**
 - A line, a record, a job's end, a form or an eject is refused in just the cases in the table of
   reasons, and then nothing changes. Which reason is given is only tested.
 - A form can be built just when its length, channels and lines are in range, and trying never
   panics.
 - Only `on_mark` fires a hammer or moves the paper.
 
-A driver that never fired would keep all of those. They also stop at the sensor: they don't say that
-its marks are true, or that the real band keeps its speed.
+**What those proofs leave out**
+- That the printer gets going again is only tested. That includes identifying a band, resuming at
+  the next label after one missed mark, and finishing a line. So it isn't proved that an eject which
+  waits for one of those ever goes out.
+- Reading a record is only tested: which part of it is the text, and which movement its control
+  stands for. The rules above hold for the text and the movement that were read.
+- What `status` shows the operator is only tested.
+- Nothing senses the paper. Pages and lines are counted from where it was when the driver was made
+  or a form was last set, so line it up with the top of a page at those times.
+- The hardware is taken on trust: that the marks, the machine's measurements and the bands' letters
+  are true, that the band keeps its speed, and that your `Mechanism` does as it's told and says
+  rightly when the paper will rest.
 
 ## What's checked as it runs
 - Each gap is checked for a change of speed, and each strike for where it landed, as described
