@@ -1,13 +1,9 @@
 # Notes
 
 ## Open questions
-- **What if eject is pressed while a line is being printed?** The ticket wants its feed at the next
-  mark, but that would split the line or put it on another page, against rule 9. So the press is
-  accepted, and waits until the line is reported and its own movement is ordered. It counts from
-  there, so if that movement ends at a line 1, a whole blank page goes out.
-- **What if it's pressed after a late or early mark?** Rule 4 outranks the next mark too, so the
-  feed waits for the label. A band that's identified afresh ends that wait even if it can't be
-  printed with, because it's unknown, has the wrong length or is unsteady.
+- **Is a line broken off by a mark that was already overdue when the line was started?** `status`
+  says `searching` from the moment that a mark is overdue, but `load` isn't told the time. So each
+  mark's status is compared with the status at the mark before, and that late mark counts.
 
 ## Rules that must always hold
 Each record of a job counts as a line, and so does each overprint.
@@ -33,6 +29,11 @@ Each record of a job counts as a line, and so does each overprint.
 12. Each line gets one report, in order. Every refusal says why, and changes nothing.
 13. An eject leaves the paper at line 1 of a new page, by one feed.
 14. An eject strikes nothing, and has no report.
+15. A line shows as stalled just when it has been broken off three times since it was started or a
+    hammer was last fired, and hasn't been reported. It's broken off whenever a mark takes the
+    status from `ready` to anything else. An order that's too late fires nothing.
+16. A stall changes no strike, feed, report, status or count. The line is kept, and resumes with
+    its remaining columns when it can.
 
 ## Other rules
 - A band is first identified by two labels a revolution apart, so that its length is checked too.
@@ -84,6 +85,11 @@ Each record of a job counts as a line, and so does each overprint.
 - Only an open job refuses an eject. Once its end is accepted, so is an eject, which follows its
   last record.
 
+### Stalls
+- A record that's held hasn't been started, so it's never broken off. Nor is an eject.
+- The feed before a job's first record isn't a hammer, so it doesn't start the count again.
+- A blank line can stall too, as it waits for the paper or for a ready band.
+
 ### Settled
 SPEC.md describes no particular printer, so these were decided here. The owner has accepted them.
 
@@ -121,3 +127,9 @@ SPEC.md describes no particular printer, so these were decided here. The owner h
   the paper's as always, so with a space, or a skip to a stop on that line, it's struck over it.
 - **What if a job with no records is ended while the printer is busy?** It's refused as busy, like
   any other end. Nothing changes either way.
+- **What if eject is pressed while a line is being printed?** The press is accepted, and waits until
+  the line is reported and its own movement is ordered, so that rule 9 holds. It counts from there,
+  so if that movement ends at a line 1, a whole blank page goes out.
+- **What if it's pressed after a late or early mark?** By rule 4 the feed waits, but only while the
+  status is `searching`. A band that's identified afresh ends that wait even if it can't be printed
+  with, because it's unknown, has the wrong length or is unsteady.
