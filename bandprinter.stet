@@ -63,6 +63,8 @@ data Entry { text: Text, feed_before: Distance = 0, unknown_control: Char? = non
 
 const first_place = Place { page: 1, line: 1 }
 
+const breaks_to_stall = 3
+
 pub type Driver {
   bands: List<Band>,
   tracker: Tracker,
@@ -76,6 +78,8 @@ pub type Driver {
   is_ejecting: Bool = false,
   // Whether it's doing either.
   pub readonly is_busy: Bool = false,
+  // How often the current line has been broken off since its start or its latest hammer.
+  breaks: Size = 0,
   form: Form = Form.default(),
   // Where the paper is, once the feeds that have been ordered are over.
   place: Place = first_place,
@@ -195,6 +199,11 @@ pub fn Driver.doubtful_strikes(self, now: Timestamp) -> Int {
 // How many orders reached the mechanism too late to fire. Each is tried again, so a few only cost
 // time. If the host is always that slow, this keeps rising and the line never finishes.
 pub fn Driver.late_orders(self) -> Size { @interlock.late_orders }
+
+// Whether the line has been broken off three times with no hammer fired in between, each time by a
+// mark that took the status from `ready` to anything else. It's kept, and resumes when it can, but
+// a mark that's bad in every revolution can hold it up for good. So show this to the operator.
+pub fn Driver.is_stalled(self) -> Bool { @breaks >= breaks_to_stall }
 
 // Takes the paper to be at the top of this form's first page. Nothing moves.
 pub fn Driver.set_form(edit self, take form: Form) fails LoadError {
@@ -489,6 +498,8 @@ pub fn Driver.on_mark(edit self, mark: Mark) -> Report? uses Mechanism {
   }
 
   (position, installed) = locate(edit @tracker, mark, @bands) catch status {
+    if @is_printing and @status_at_last_mark is :ready(_) { @breaks += 1 }
+
     // The interlock still knows which columns are left, so the line can be resumed.
     @status_at_last_mark = status
     @planner.clear()
@@ -553,6 +564,7 @@ pub fn Driver.on_mark(edit self, mark: Mark) -> Report? uses Mechanism {
 
   @is_printing = false
   @is_busy = @is_ejecting
+  @breaks = 0
   missing = @interlock.letters_left()
   report = Report { place: @place, missing, unknown_control: @unknown_control }
   @move_paper(@feed_after, mark.at)
@@ -671,7 +683,11 @@ fn Driver.fire_due_hammers(edit self, installed: Size, position: Position) {
       return
     }
 
-    if @interlock.fire(strike.column, at) { @landings.add(strikes_at, steps, position.mean_gap()) }
+    if @interlock.fire(strike.column, at) {
+      @landings.add(strikes_at, steps, position.mean_gap())
+      @breaks = 0
+    }
+
     @planner.remove(index)
     prove @planner.strikes_for(strike.column) == 0
   }

@@ -44,7 +44,7 @@ pub fn readme_machine() -> Machine {
   Machine { ..machine_with(132, 8), flight_times: List.filled(132, Span(1200us)) }
 }
 
-const readme_letters = "ABCDEFGHIJKLMNOPQRSTUVWXYZ0123456789.,-/$*&#%@'+".repeat(8)
+pub const readme_letters = "ABCDEFGHIJKLMNOPQRSTUVWXYZ0123456789.,-/$*&#%@'+".repeat(8)
 
 pub fn Desk.new(
   machine: Machine = readme_machine(),

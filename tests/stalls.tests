@@ -1,0 +1,153 @@
+// A mark goes wrong in every revolution. Revolutions are counted from the mark at which the band is
+// first ready, which is slug 0's.
+
+import ../band { Band }
+import ../bandprinter { Driver }
+import ../machine { Mark, Mechanism }
+import ../simulator { Motion, Printer }
+import ./desk { readme_letters, readme_machine }
+import ./rig { Rig }
+
+const line = "CLAIM 4471 PAID $1,250.00"
+
+type Trouble = clean | missed(Int) | late(Int)
+
+// `is_stalled` has the driver's answer at each mark that was sensed.
+data Revolution { is_stalled: List<Bool> = [], reports: Size = 0 }
+
+fn ready_rig(band: Band = Band(48, readme_letters)) -> Rig {
+  var rig = Rig(readme_machine(), Motion {}, band)
+  while rig.driver.status(rig.printer.now) is not :ready(_) { rig.run(1) }
+  rig
+}
+
+// Runs from one mark of slug 0 to the next, and loads each of `lines` once the printer is free.
+fn revolve(
+  edit rig: Rig,
+  trouble: Trouble,
+  slug_count: Size = 384,
+  lines: [Text] = [],
+) -> Revolution {
+  var revolution = Revolution {}
+  for slug in 1..=slug_count {
+    if trouble == :missed(slug) {
+      rig.printer.inject(:missed)
+      continue
+    }
+
+    if not rig.driver.is_busy and lines.get(rig.printer.paper.size) is some(next) {
+      rig.driver.load(next)
+    }
+
+    mark = rig.printer.next_mark()
+    at = if trouble == :late(slug) { mark.at + 20us } else { mark.at }
+    done = with Mechanism = edit rig.printer { rig.driver.on_mark(Mark { ..mark, at }) }
+    revolution.reports += Int(done is not none)
+    revolution.is_stalled.push(rig.driver.is_stalled())
+  }
+
+  revolution
+}
+
+test "a mark that's missed in every revolution stalls a line in the third, until it's mended" {
+  var rig = ready_rig()
+  rig.driver.load(line)
+  for _ in 1..=2 {
+    expect not revolve(edit rig, :missed(10)).is_stalled.has(true)
+  }
+
+  expect revolve(edit rig, :missed(10)).is_stalled == List.filled_by(383, mark => mark >= 9)
+  for _ in 4..=100 {
+    expect not revolve(edit rig, :missed(10)).is_stalled.has(false)
+  }
+
+  expect rig.driver.is_busy and rig.driver.status(rig.printer.now) == :ready(48)
+
+  expect revolve(edit rig, :clean).reports == 1
+  expect rig.printer.paper == [line] and not rig.driver.is_stalled()
+}
+
+test "a mark that's slightly out of place in every revolution stalls a line, until it's mended" {
+  var letters = ""
+  for code in u8('!')..=u8('~') { letters.push(code) }
+  var rig = ready_rig(Band(96, letters + "£¢"))
+  rig.driver.load("CLAIM 4471: PAID")
+  for _ in 1..=4 { _ = revolve(edit rig, :late(1), 96) }
+  expect rig.driver.is_stalled()
+  for _ in 5..=100 { _ = revolve(edit rig, :late(1), 96) }
+  expect rig.driver.is_stalled() and rig.driver.is_busy
+
+  expect revolve(edit rig, :clean, 96).reports == 1
+  expect rig.printer.paper == ["CLAIM 4471: PAID"] and not rig.driver.is_stalled()
+}
+
+test "lines that get on between one missed mark and the next are never stalled" {
+  lines = List<Text>.filled(30, line)
+  var rig = ready_rig()
+  for _ in 0..30 {
+    expect not revolve(edit rig, :missed(200), lines: lines).is_stalled.has(true)
+  }
+
+  expect rig.printer.paper == lines
+}
+
+test "marks that are missed with no line loaded don't count against the next" {
+  var rig = ready_rig()
+  for _ in 0..5 {
+    expect not revolve(edit rig, :missed(10)).is_stalled.has(true)
+  }
+
+  for _ in 0..5 { expect not revolve(edit rig, :clean).is_stalled.has(true) }
+  expect not revolve(edit rig, :clean, lines: [line]).is_stalled.has(true)
+  expect rig.printer.paper == [line]
+}
+
+test "a line that waits for a band that's never ready isn't stalled" {
+  machine = readme_machine()
+  var rig = Rig {
+    driver: Driver(machine, [Band(48, readme_letters)]),
+    printer: Printer(machine, Band(7, readme_letters)),
+  }
+
+  rig.driver.load(line)
+  for _ in 0..100 { expect not revolve(edit rig, :clean).is_stalled.has(true) }
+  expect rig.driver.is_busy and rig.driver.status(rig.printer.now) == :unknown_band(7)
+}
+
+test "an order that's too late doesn't end a stall, and one that fires does" {
+  var rig = ready_rig()
+  rig.printer.latency = 1ms
+  rig.driver.load(line)
+  for _ in 0..3 { _ = revolve(edit rig, :missed(200)) }
+  late_orders = rig.driver.late_orders()
+  expect not revolve(edit rig, :clean).is_stalled.has(false)
+  expect rig.driver.late_orders() > late_orders
+
+  rig.printer.latency = 0s
+  while rig.printer.peak_load == 0 {
+    expect rig.driver.is_stalled()
+    rig.run(1)
+  }
+
+  expect rig.driver.is_busy and not rig.driver.is_stalled()
+}
+
+test "a record can only stall once it's started, and its report ends that with no hammer" {
+  var rig = ready_rig()
+  rig.driver.add_record("0")
+  for _ in 0..3 {
+    expect not revolve(edit rig, :missed(1)).is_stalled.has(true)
+  }
+
+  // The feed before it is ordered at a label, and the band is lost again at the next mark.
+  rig.driver.end_job()
+  rig.printer.latency = 1s
+  for _ in 0..2 {
+    expect not revolve(edit rig, :missed(1)).is_stalled.has(true)
+  }
+
+  expect not revolve(edit rig, :missed(1)).is_stalled.has(false)
+
+  _ = rig.finish()
+  expect rig.printer.peak_load == 0 and not rig.driver.is_stalled()
+}
