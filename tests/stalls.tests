@@ -4,8 +4,9 @@
 import ../band { Band }
 import ../bandprinter { Driver }
 import ../machine { Mark, Mechanism }
-import ../simulator { Motion, Printer }
-import ./desk { readme_letters, readme_machine }
+import ../simulator { Fault, Motion, Printer, SpeedChange }
+import ../src/samples { machine_with }
+import ./desk { Desk, readme_letters, readme_machine }
 import ./rig { Rig }
 
 const line = "CLAIM 4471 PAID $1,250.00"
@@ -150,4 +151,77 @@ test "a record can only stall once it's started, and its report ends that with n
 
   _ = rig.finish()
   expect rig.printer.peak_load == 0 and not rig.driver.is_stalled()
+}
+
+type Call = load(Bool) | add_record(Bool) | end_job | eject
+
+// After any call, a turn runs until the band is ready and for some marks more, and then meets any
+// fault. A slow host's orders are all too late.
+data Turn { call: Call?, is_slow: Bool, marks: Few, fault: Fault? }
+type Turns = List<Turn> where it.size <= 40
+type Few = Int where 0 <= it <= 30
+
+// What has happened to the line that's being printed, if there is one.
+type Event = broken_off | fired
+data Watch { events: List<Event>? = none, has_record: Bool = false }
+
+// Makes a call that may be refused. Its Bool says whether the text is blank.
+fn Watch.make(edit self, call: Call, edit driver: Driver) {
+  starts_line = call is :load(_) or (call != :eject and @has_record)
+  {
+    match call {
+      :load(is_blank) => driver.load(if is_blank { "" } else { "EAZ" })
+      :add_record(is_blank) => driver.add_record(if is_blank { "0" } else { "+CAB" })
+      :end_job => driver.end_job()
+      :eject => driver.eject()
+    }
+  } catch _ {
+    return
+  }
+
+  if starts_line { @events = [] }
+  @has_record = call is :add_record(_)
+}
+
+fn Watch.step(edit self, edit desk: Desk) {
+  (was_ready, firings, reports) = (is_ready(desk), desk.orders.firings.size, desk.reports.size)
+  desk.step()
+  if edit @events is some(events) {
+    if was_ready and not is_ready(desk) { events.push(:broken_off) }
+    if desk.orders.firings.size > firings { events.push(:fired) }
+  }
+
+  if desk.reports.size > reports { @events = none }
+  expect desk.rig.driver.is_stalled() == @shows_stall()
+}
+
+fn Watch.shows_stall(self) -> Bool {
+  @events is some(events) and events.last_items(3) == [:broken_off, :broken_off, :broken_off]
+}
+
+fn is_ready(desk: Desk) -> Bool { desk.rig.driver.status(desk.rig.printer.now) is :ready(_) }
+
+test "among any calls, faults and jolts, a line is stalled just when its history says so" (
+  turns: Turns,
+  jolts: Few,
+  seed: Int,
+) {
+  changes = List.filled_by(jolts, i => SpeedChange {
+    mark: 70 * i,
+    gap: if i % 2 == 0 { 520us } else { 545us },
+  })
+
+  var desk = Desk(machine_with(3, 1), Motion { changes, seed }, "AAAAABBBBBCCCCCDDDDDEEEEE")
+  var watch = Watch {}
+  desk.rig.printer.allows_clipping = true
+  for turn in turns {
+    if turn.call is some(call) { watch.make(call, edit desk.rig.driver) }
+    expect desk.rig.driver.is_stalled() == watch.shows_stall()
+
+    desk.rig.printer.latency = if turn.is_slow { 1ms } else { 0s }
+    while not is_ready(desk) { watch.step(edit desk) }
+    for _ in 0..turn.marks { watch.step(edit desk) }
+    if turn.fault is some(fault) { desk.rig.printer.inject(fault) }
+    watch.step(edit desk)
+  }
 }
