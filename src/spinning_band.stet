@@ -23,7 +23,7 @@ pub data Motion {
   // In the order that they happen. They're fixed at the start, since the simulator works out where
   // a hammer will land as soon as it's ordered.
   changes: List<SpeedChange> = [],
-  // How far the speed swings to either side of its mean, as a fraction of it.
+  // How far the speed swings to either side of its mean at the time, as a fraction of that.
   flutter: Flutter = 0.01,
   // The most that the sensor is early or late.
   jitter: Duration = 1us,
@@ -33,6 +33,11 @@ pub data Motion {
 
 // The speed swings up and down once in this many slugs.
 const flutter_length = 1000.0
+
+// How far flutter has put the band behind, in mean gaps, once it has moved this many slugs.
+fn Motion.sway(self, slugs: F64) -> F64 {
+  @flutter * flutter_length / tau * (tau * slugs / flutter_length).sin()
+}
 
 pub type SpinningBand {
   letters: List<Char>,
@@ -93,16 +98,16 @@ pub fn SpinningBand.letter_at(self, slugs_from_sensor: F64, at: Timestamp) -> (C
 
 fn SpinningBand.micros_to_move(self, slugs: F64) -> F64 {
   first_gap = F64(@motion.gap.micros())
-  var time = first_gap * slugs, gap = first_gap
+  sway = @motion.sway(slugs)
+  var time = first_gap * slugs + first_gap * sway, gap = first_gap
   for change in @motion.changes {
     if change.place() >= slugs { break }
     next_gap = F64(change.gap.micros())
-    time += (next_gap - gap) * (slugs - change.place())
+    time += (next_gap - gap) * (slugs - change.place() + sway - @motion.sway(change.place()))
     gap = next_gap
   }
 
-  sway = @motion.flutter * flutter_length / tau * (tau * slugs / flutter_length).sin()
-  time + first_gap * sway
+  time
 }
 
 // Inverts micros_to_move, for a time from the latest mark on. The speed is even from each mark or
