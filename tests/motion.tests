@@ -3,6 +3,7 @@
 import ../band { Band }
 import ../machine { Span }
 import ../simulator { Flutter, Motion, PartOfSlug, Printer, SpeedChange }
+import ../src/spinning_band { SpinningBand }
 import ./desk { Desk, readme_letters, readme_machine }
 
 type Micros = Int where 1 <= it <= 1_000_000
@@ -95,4 +96,39 @@ test "a band with no changes of speed has the same marks from one release to the
 
   var printer = printer_with(motion)
   expect List.filled_by(5000, i => i * printer.next_mark().at.micros()).sum() == sum
+}
+
+test "no mark comes before the last, however large the jitter is beside the gap" {
+  motion = each(
+    Motion { jitter: 400us },
+    Motion { changes: [SpeedChange { mark: 10, gap: 3us }] },
+    Motion { gap: 100ms, changes: [SpeedChange { mark: 10, gap: 532us }] },
+  )
+
+  expect gaps(motion, 1000).all(gap => gap >= 0s)
+}
+
+test "the timer doesn't go back at the first mark, or at the one after an echo" {
+  var printer = printer_with(Motion { gap: 1us, jitter: each(0us, 400us), seed: each(0..4) })
+  expect printer.next_mark().at >= 0s
+  for _ in 0..3 { printer.inject(:doubled) }
+  expect List.filled_by(5, _ => printer.next_mark().at).is_sorted()
+}
+
+test "a mark that jitter would put before the last has that one's time, and no other mark moves" (
+  gap: Micros,
+  jitter: Micros,
+  seed: Int,
+) {
+  motion = Motion { gap: span(gap), jitter: span(jitter), seed }
+  var printer = printer_with(motion), band = SpinningBand(Band(48, readme_letters), motion)
+  for number in 0..100 {
+    if number % 7 == 0 {
+      printer.inject(:missed)
+      _ = band.next_mark()
+    }
+
+    (last, jittered) = (printer.now, band.next_mark().at)
+    expect printer.next_mark().at == if jittered < last { last } else { jittered }
+  }
 }
