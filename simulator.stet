@@ -63,6 +63,8 @@ pub type Printer {
   // A driver can only know the position if a whole label is among those marks.
   has_shown_label: Bool = false,
 }
+  // The timer never goes back.
+  claim every method { @now >= old @now }
 
 pub fn Printer.new(
   machine: Machine,
@@ -98,6 +100,8 @@ pub fn Printer.change_band(edit self, band: Band) {
 
 // Runs the printer until its sensor reports a mark.
 pub fn Printer.next_mark(edit self) -> Mark {
+  claim result.at == @now
+
   var fault = @faults.pop_front()
   while fault == :missed {
     _ = @band.next_mark()
