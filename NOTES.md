@@ -34,6 +34,7 @@ Each record of a job counts as a line, and so does each overprint.
     status from `ready` to anything else. An order that's too late fires nothing.
 16. A stall changes no strike, feed, report, status or count. The line is kept, and resumes with
     its remaining columns when it can.
+17. The simulator's timer never goes back.
 
 ## Other rules
 - A band is first identified by two labels a revolution apart, so that its length is checked too.
@@ -89,6 +90,10 @@ Each record of a job counts as a line, and so does each overprint.
 - A record that's held hasn't been started, so it's never broken off. Nor is an eject.
 - The feed before a job's first record isn't a hammer, so it doesn't start the count again.
 - A blank line can stall too, as it waits for the paper or for a ready band.
+
+### The simulator
+- Its timer starts at 0. A mark that would come before the last one that was sensed, even an echo,
+  has that one's time, and later marks aren't moved by that.
 
 ### Settled
 SPEC.md describes no particular printer, so these were decided here. The owner has accepted them.

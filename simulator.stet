@@ -98,7 +98,8 @@ pub fn Printer.change_band(edit self, band: Band) {
   for _ in 0..marks_lost_in_change { @faults.push_front(:missed) }
 }
 
-// Runs the printer until its sensor reports a mark.
+// Runs the printer until its sensor reports a mark. One that jitter would put before the last has
+// that one's time.
 pub fn Printer.next_mark(edit self) -> Mark {
   claim result.at == @now
 
@@ -119,10 +120,10 @@ pub fn Printer.next_mark(edit self) -> Mark {
   }
 
   mark = @band.next_mark()
-  @now = mark.at
+  @now = max(@now, mark.at)
   @good_marks += 1
   if @band.slug_at_sensor() == 0 and @good_marks >= label.size { @has_shown_label = true }
-  Mark { at: mark.at, is_wide: mark.is_wide != (fault == :misread) }
+  Mark { at: @now, is_wide: mark.is_wide != (fault == :misread) }
 }
 
 pub Printer is Mechanism {
