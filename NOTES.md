@@ -4,6 +4,10 @@
 - **Is a line broken off by a mark that was already overdue when the line was started?** `status`
   says `searching` from the moment that a mark is overdue, but `load` isn't told the time. So each
   mark's status is compared with the status at the mark before, and that late mark counts.
+- **May a simulated mark that's due on exactly half a microsecond round the other way?** A run with
+  no flutter is to keep its marks. With several changes of speed at a `past` such as 0.1, which a
+  float can't hold exactly, such a tie was decided by the rounding errors of adding up every change
+  again at each mark. That's what made a run crawl, so those marks can be 1 µs from where they were.
 
 ## Rules that must always hold
 Each record of a job counts as a line, and so does each overprint.
@@ -94,6 +98,7 @@ Each record of a job counts as a line, and so does each overprint.
 ### The simulator
 - Its timer starts at 0. A mark that would come before the last one that was sensed, even an echo,
   has that one's time, and later marks aren't moved by that.
+- Flutter swings once in 1,000 slugs, counted from the start of the run, whatever the speed does.
 
 ### Settled
 SPEC.md describes no particular printer, so these were decided here. The owner has accepted them.

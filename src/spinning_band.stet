@@ -39,10 +39,30 @@ fn Motion.sway(self, slugs: F64) -> F64 {
   @flutter * flutter_length / tau * (tau * slugs / flutter_length).sin()
 }
 
+// The band's travel from one change of speed to the next. It starts `from` slugs into the run, and
+// the band is then `delay` later than if it had always had this mean `gap`, both in microseconds.
+data Stretch { from: F64, gap: F64, delay: F64 }
+
+fn Motion.stretches(self) -> List<Stretch> {
+  var stretch = Stretch { from: 0.0, gap: F64(@gap.micros()), delay: 0.0 }
+  var stretches: List<Stretch> = [stretch]
+  for change in @changes {
+    (from, gap) = (change.place(), F64(change.gap.micros()))
+    delay = stretch.delay + (stretch.gap - gap) * (from + @sway(from))
+    stretch = Stretch { from, gap, delay }
+    stretches.push(stretch)
+  }
+
+  stretches
+}
+
 pub type SpinningBand {
   letters: List<Char>,
   is_wide: List<Bool>,
   motion: Motion,
+  stretches: List<Stretch>,
+  // Which of them the latest mark was in.
+  current: Size = 0,
   rng: random.Rng,
   first_slug: Size,
   // How many slugs the band had moved when its latest mark passed the sensor.
@@ -52,7 +72,14 @@ pub type SpinningBand {
 pub fn SpinningBand.new(band: Band, motion: Motion) -> SpinningBand {
   var rng = random.new(motion.seed)
   first_slug = rng.below(band.slug_count)
-  SpinningBand { letters: band.letters, is_wide: timing_track(band), motion, rng, first_slug }
+  SpinningBand {
+    letters: band.letters,
+    is_wide: timing_track(band),
+    motion,
+    stretches: motion.stretches(),
+    rng,
+    first_slug,
+  }
 }
 
 // Puts another band on the same drive, at any position.
@@ -80,7 +107,9 @@ pub fn timing_track(band: Band) -> List<Bool> {
 // Moves the band on by one slug.
 pub fn SpinningBand.next_mark(edit self) -> Mark {
   @marks_passed += 1
-  micros = @micros_to_move(F64(@marks_passed)).round().to_int() else panic("the time overflowed")
+  slugs = F64(@marks_passed)
+  @current = @stretch_at(slugs, @current)
+  micros = @micros_to_move(slugs, @current).round().to_int() else panic("the time overflowed")
   jitter = @rng.between(-@motion.jitter.micros(), @motion.jitter.micros())
   Mark { at: (micros + jitter) * 1us, is_wide: @is_wide[@slug_at_sensor()] }
 }
@@ -96,33 +125,33 @@ pub fn SpinningBand.letter_at(self, slugs_from_sensor: F64, at: Timestamp) -> (C
   (@letters[(@first_slug + nearest).floor_mod(@letters.size)], (place - place.round()).abs())
 }
 
-fn SpinningBand.micros_to_move(self, slugs: F64) -> F64 {
-  first_gap = F64(@motion.gap.micros())
-  sway = @motion.sway(slugs)
-  var time = first_gap * slugs + first_gap * sway, gap = first_gap
-  for change in @motion.changes {
-    if change.place() >= slugs { break }
-    next_gap = F64(change.gap.micros())
-    time += (next_gap - gap) * (slugs - change.place() + sway - @motion.sway(change.place()))
-    gap = next_gap
-  }
+// Which stretch the band is in once it has moved this far. It only searches on from `earliest`, so
+// that a run doesn't slow down as the changes behind it pile up.
+fn SpinningBand.stretch_at(self, slugs: F64, earliest: Size) -> Size {
+  var stretch = earliest
+  while @stretches.get(stretch + 1) is some(next) and next.from <= slugs { stretch += 1 }
+  stretch
+}
 
-  time
+// When the band has moved this far, which has to be within that stretch.
+fn SpinningBand.micros_to_move(self, slugs: F64, stretch: Size) -> F64 {
+  Stretch { gap, delay, .. } = @stretches[stretch]
+  gap * slugs + gap * @motion.sway(slugs) + delay
 }
 
 // Inverts micros_to_move, for a time from the latest mark on. The speed is even from each mark or
 // change to the next.
 fn SpinningBand.slugs_moved(self, micros: F64) -> F64 {
-  var from = F64(@marks_passed)
-  while @micros_to_move(from + 1.0) < micros { from += 1.0 }
+  var from = F64(@marks_passed), stretch = @current
+  loop {
+    stretch = @stretch_at(from, stretch)
+    to = min(from.floor() + 1.0, @stretches.get(stretch + 1)?.from else F64.infinity())
+    end = @micros_to_move(to, stretch)
+    if micros <= end {
+      start = @micros_to_move(from, stretch)
+      return from + (to - from) * (micros - start) / (end - start)
+    }
 
-  var to = from + 1.0
-  for change in @motion.changes {
-    place = change.place()
-    if not (from < place < to) { continue }
-    if @micros_to_move(place) <= micros { from = place } else { to = place }
+    from = to
   }
-
-  start = @micros_to_move(from)
-  from + (to - from) * (micros - start) / (@micros_to_move(to) - start)
 }

@@ -87,6 +87,22 @@ test "with no flutter, each gap is the time that its slug takes at each of its s
   }
 }
 
+test "whatever its speeds, a hammer that's aimed far ahead finds each slug as its mark passes" (
+  shifts: Shifts,
+  flutter: Flutter,
+) {
+  // At these speeds, rounding a mark's time moves it by less than a five-hundredth of a slug.
+  changes = changes_for(shifts.map(shift => Shift { ..shift, gap: max(shift.gap, 400) }))
+  var band = SpinningBand(Band(48, readme_letters), Motion { changes, flutter, jitter: 0us })
+  for _ in 0..10 {
+    earlier = copy band
+    for _ in 0..42 {
+      (letter, off_center) = earlier.letter_at(0.0, band.next_mark().at)
+      expect letter == Char(readme_letters[band.slug_at_sensor()]) and off_center < 0.002
+    }
+  }
+}
+
 // Users compare runs, so these sums hold the marks of a seed to what they've always been.
 test "a band with no changes of speed has the same marks from one release to the next" {
   (motion, sum) = each(
