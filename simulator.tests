@@ -126,3 +126,29 @@ test "breaking a rule of the printer is a panic" {
   expect tasks.isolated(() => commit(offense)) fails tasks.StopReport { .. }
   expect (try runtime.last_stop()).message.contains(offense.complaint)
 }
+
+// Orders a feed on a copy of the printer, and returns what it panics with, if it does.
+fn complaint_at_feed(printer: Printer) -> Text? {
+  tasks.isolated(() => {
+    var fed = copy printer
+    fed.advance(0s)
+    expect fed.paper == [""]
+  }) catch _ {
+    return (try runtime.last_stop()).message
+  }
+
+  none
+}
+
+test "a feed straight after a missed or doubled mark is a panic, and one after the label goes" {
+  sim.allow_panics(1)
+  var printer = Printer(machine_with(132, 8), Band(48, "A".repeat(384)))
+  for _ in 0..1200 { _ = printer.next_mark() }
+  printer.inject(each(Fault.missed, Fault.doubled))
+  _ = printer.next_mark()
+  expect complaint_at_feed(printer) is some(complaint)
+    and complaint.contains("position was unknown")
+
+  for _ in 0..500 { _ = printer.next_mark() }
+  expect complaint_at_feed(printer) is none
+}

@@ -167,6 +167,16 @@ test "an eject doesn't wait for the first band to be identified" {
   expect desk.places() == "2:1" and desk.feeds() == [66, 1]
 }
 
+test "an eject goes at the first mark that's sensed, whatever went wrong before there was one" {
+  var desk = Desk()
+  for fault in each<List<Fault>>([], [:missed], [:missed, :missed], [:doubled]) {
+    desk.rig.printer.inject(fault)
+  }
+
+  eject_at_next_mark(edit desk)
+  expect desk.feeds() == [66] and desk.rig.printer.paper.size == 66
+}
+
 test "an eject doesn't wait for a noisy band to be steady" {
   var desk = Desk(Machine { ..readme_machine(), sensor_jitter: 20us })
   while status_of(desk) == :searching { desk.step() }
