@@ -152,3 +152,28 @@ test "a feed straight after a missed or doubled mark is a panic, and one after t
   for _ in 0..500 { _ = printer.next_mark() }
   expect complaint_at_feed(printer) is none
 }
+
+test "a feed is a panic just from a late or early mark until a whole label has come on time" {
+  sim.allow_panics(100)
+  machine = machine_with(4, 2)
+  var printer = Printer(machine, Band(1, "A".repeat(22)))
+  var last_at: Timestamp? = none, marks_on_time = 0, is_lost = false
+
+  // Two faults come together or apart, from the first mark on, and at every slug.
+  (first_at, apart) = (each(0..=22), each(0, 5))
+  for number in 0..first_at + 50 {
+    if number == first_at { printer.inject(each(Fault.all)) }
+    if number == first_at + apart { printer.inject(each(Fault.all)) }
+
+    at = printer.next_mark().at
+    if last_at is some(last) and not (machine.shortest_gap <= at - last <= machine.longest_gap) {
+      is_lost = true
+      marks_on_time = 0
+    }
+
+    last_at = at
+    marks_on_time += 1
+    if marks_on_time >= 21 and printer.band.slug_at_sensor() == 0 { is_lost = false }
+    expect (complaint_at_feed(printer) is not none) == is_lost
+  }
+}
