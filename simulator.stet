@@ -24,6 +24,15 @@ const marks_lost_in_change = 100
 
 data Flight { column: Column, fired_at: Timestamp, strikes_at: Timestamp }
 
+// What the sensor's marks can have told a driver of the band's position.
+type Bearings =
+  | no_mark
+  // There have been marks, with no fault between them, but no whole label.
+  | no_label
+  | known
+  // A mark has been missed or doubled, and no whole label has come since.
+  | lost
+
 pub type Printer {
   machine: Machine,
   band: SpinningBand,
@@ -58,10 +67,11 @@ pub type Printer {
   // The hammers that were ordered since the last feed, less some that have cleared.
   flights: List<Flight> = [],
   faults: Deque<Fault> = Deque(),
+  // Whether the next true mark will be late, even if an echo comes first.
+  has_missed_mark: Bool = false,
   // How many marks the sensor has reported since it last lost or invented one.
   good_marks: Size = 0,
-  // A driver can only know the position if a whole label is among those marks.
-  has_shown_label: Bool = false,
+  bearings: Bearings = :no_mark,
 }
   // The timer never goes back.
   claim every method { @now >= old @now }
@@ -106,30 +116,36 @@ pub fn Printer.next_mark(edit self) -> Mark {
   var fault = @faults.pop_front()
   while fault == :missed {
     _ = @band.next_mark()
-    @good_marks = 0
-    @has_shown_label = false
+    @has_missed_mark = true
     fault = @faults.pop_front()
   }
 
+  if @bearings == :no_mark {
+    // Nothing can show that the first mark to be sensed is late or early.
+    @bearings = :no_label
+  } else if @has_missed_mark or fault == :doubled {
+    @bearings = :lost
+    @good_marks = 0
+  }
+
+  // An echo counts too, since it can stand in for the mark that it repeats.
+  @good_marks += 1
   if fault == :doubled {
-    // The echo can stand in for the mark that it repeats.
-    @good_marks = 1
-    @has_shown_label = false
     @now += 1us
     return Mark { at: @now, is_wide: false }
   }
 
   mark = @band.next_mark()
   @now = max(@now, mark.at)
-  @good_marks += 1
-  if @band.slug_at_sensor() == 0 and @good_marks >= label.size { @has_shown_label = true }
+  @has_missed_mark = false
+  if @band.slug_at_sensor() == 0 and @good_marks >= label.size { @bearings = :known }
   Mark { at: @now, is_wide: mark.is_wide != (fault == :misread) }
 }
 
 pub Printer is Mechanism {
   fn fire(edit self, column: Column, at: Timestamp) -> Bool {
     if at < @now + @latency { return false }
-    if not @has_shown_label {
+    if @bearings != :known {
       panic("a hammer was fired while the band's position was unknown")
     }
 
@@ -165,6 +181,10 @@ pub Printer is Mechanism {
   }
 
   fn advance_paper(edit self, lines: LineCount, at: Timestamp) -> Timestamp {
+    if @bearings == :lost {
+      panic("the paper was advanced while the band's position was unknown")
+    }
+
     start = max(at, @now + @latency)
     if start < @paper_rests_at { panic("the paper was advanced while it was still moving") }
     if @flights.map(flight => flight.strikes_at).max() is some(last_strike) {

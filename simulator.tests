@@ -9,7 +9,7 @@ import ./src/samples { machine_with }
 fn printer_at_label() -> Printer {
   band = Band(1, "ABCDEFGHIJKLMNOPQRSTUVWXYZ")
   var printer = Printer(machine_with(4, 2), band, Motion { flutter: 0.0, jitter: 0us })
-  while not printer.has_shown_label { _ = printer.next_mark() }
+  while printer.bearings != :known { _ = printer.next_mark() }
   printer
 }
 
