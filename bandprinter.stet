@@ -102,6 +102,12 @@ pub type Driver {
   claim @place.line <= @form.length
   claim @is_busy == (@is_printing or @is_ejecting)
 
+  // Each line starts with no breaks, and only a mark can add one or start the count again.
+  claim @is_printing or @breaks == 0
+  claim every pub method except [on_mark] {
+    @breaks == old @breaks and @status_at_last_mark == old @status_at_last_mark
+  }
+
   // A plan is for the current line, on the band that's installed, from where that is now.
   claim if not @planner.strikes.is_empty() {
     @is_printing and any band in @bands {
@@ -203,7 +209,14 @@ pub fn Driver.late_orders(self) -> Size { @interlock.late_orders }
 // Whether the line has been broken off three times with no hammer fired in between, each time by a
 // mark that took the status from `ready` to anything else. It's kept, and resumes when it can, but
 // a mark that's bad in every revolution can hold it up for good. So show this to the operator.
-pub fn Driver.is_stalled(self) -> Bool { @breaks >= breaks_to_stall }
+pub fn Driver.is_stalled(self) -> Bool {
+  claim result == (@breaks >= 3)
+
+  // The operator is never called to a printer that has no line to print.
+  claim if result { @is_printing and @is_busy }
+
+  @breaks >= breaks_to_stall
+}
 
 // Takes the paper to be at the top of this form's first page. Nothing moves.
 pub fn Driver.set_form(edit self, take form: Form) fails LoadError {
@@ -491,6 +504,16 @@ pub fn Driver.on_mark(edit self, mark: Mark) -> Report? uses Mechanism {
     old @is_printing and not @is_printing
   }
 
+  // A line is broken off whenever a mark takes the status from ready to anything else. The count of
+  // those starts again at its report, and at a hammer that the mechanism really fires.
+  spec was_ready_with_line = old @is_printing and old @status_at_last_mark is :ready(_)
+  claim @status(mark.at) == @status_at_last_mark
+  claim if Mechanism.fire returned true or result is not none {
+    @breaks == 0
+  } else {
+    @breaks == old @breaks + Int(was_ready_with_line and @status(mark.at) is not :ready(_))
+  }
+
   if @tracker.last_mark_at is some(previous) and @tracker.is_on_time(mark.at) {
     @landings.check(previous, mark.at)
   } else {
@@ -655,6 +678,7 @@ fn Driver.fire_due_hammers(edit self, installed: Size, position: Position) {
   claim @interlock.line == old @interlock.line and @interlock.machine == old @interlock.machine
   claim @interlock.keeps_records_of(old @interlock)
   claim @interlock.paper_rests_at == old @interlock.paper_rests_at
+  claim @breaks == if Mechanism.fire returned true { 0 } else { old @breaks }
 
   deadline = position.at + @tracker.longest_gap
 
