@@ -99,9 +99,9 @@ Each record of a job counts as a line, and so does each overprint.
 - Its timer starts at 0. A mark that would come before the last one that was sensed, even an echo,
   has that one's time, and later marks aren't moved by that.
 - Flutter swings once in 1,000 slugs, counted from the start of the run, whatever the speed does.
-- It panics at a feed from when a missed or doubled mark shows until the next whole label, even if
-  no band has been identified. The first mark that's sensed shows no fault, so a feed may follow it.
-  A change of band counts as missed marks, and an echo can't stand in for a mark that was missed.
+- It panics at a feed from an echo, or the mark after a missed one, until the next whole label, even
+  if no band has been identified. The first mark that's sensed shows no fault, so a feed may follow
+  it. A change of band counts as missed marks, and an echo can't stand in for one that was missed.
 
 ### Settled
 SPEC.md describes no particular printer, so these were decided here. The owner has accepted them.

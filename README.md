@@ -50,6 +50,7 @@ fn main() {
 | `eject()` | Takes the paper to line 1 of the next page, so that the operator can tear this one off. |
 | `on_mark(mark)` | Orders the hammers that are due, and returns a report when the line is done, with its page and line in `place`. Pass it every mark, even between lines. |
 | `status(now)` | Says which band is ready, or why none is. A line waits for as long as none is, so show this to the operator. |
+| `is_stalled()` | Says whether faults keep breaking off the line before it can get any further. The status may well be `ready`, so show this too. |
 | `late_orders()` | Counts the orders that reached the hardware too late to fire. |
 | `doubtful_strikes(now)` | Counts the letters that a jolt or a missed mark may have spoiled after their hammers were ordered. When it rises, have the operator check the last two lines that aren't blank, with any overprints. When you've finished, keep passing marks until the paper rests, or until the hammers have cleared if the last line stayed, and then read it. |
 
@@ -153,6 +154,23 @@ Misread marks that forge a label just where it's expected, or two labels alike, 
 true ones. Wrong letters can then be struck while the status is `ready`, and they aren't counted in
 `doubtful_strikes`.
 
+## When a line stalls
+A mark that's dirty or out of place goes wrong in every revolution. If the letters that a line still
+needs only come round while the driver is holding its fire, that line never finishes, though the
+status keeps returning to `ready`. So check `is_stalled()` as you pass marks, and call the operator.
+
+A line is broken off whenever a mark takes the status from `ready` to anything else, after the line
+is started and before it's reported. A job's record counts as a line. It's stalled once it has been
+broken off three times with no hammer fired in between. That lasts until a hammer is fired or the
+line is reported, and then the count starts again. An order that's too late fires nothing.
+
+The operator should clean the band's timing marks and the sensor, and change the band if that
+doesn't help. They should leave the paper where it is, and needn't send anything again. The line is
+kept, and resumes with its remaining columns as soon as it can, so keep passing marks.
+
+This doesn't cover every line that's stuck. A band that's never ready again shows only in `status`,
+and a host that's too slow only in `late_orders`, so watch those as well.
+
 ## How smoothly the band has to run
 The driver aims by the mean of the last 16 gaps between marks. At each mark it compares that with
 the latest gap, and with the mean of the latest two, and so on up to eight. On the demo's machine,
@@ -230,6 +248,11 @@ and each overprint counts as a line.
   be reported, or for the position to be found again after a late or early mark.
 - Until it's ordered, the printer is busy, and another press changes nothing.
 
+**Stalls**
+- A line shows as stalled just when it has been broken off three times since its start or its last
+  hammer, and hasn't been reported. That goes by the status at each mark and at the one before.
+- Nothing shows as stalled when no line is being printed, and only a mark starts or ends a stall.
+
 **Calls**
 - A line, a record, a job's end, a form or an eject is refused in just the cases in the table of
   reasons, and then nothing changes. Which reason is given is only tested.
@@ -237,13 +260,17 @@ and each overprint counts as a line.
   panics.
 - Only `on_mark` fires a hammer or moves the paper.
 
+**The simulator**
+- Its timer never goes back, and each mark has the timer's time.
+
 **What those proofs leave out**
 - That the printer gets going again is only tested. That includes identifying a band, resuming at
   the next label after one missed mark, and finishing a line. So it isn't proved that an eject which
   waits for one of those ever goes out.
 - Reading a record is only tested: which part of it is the text, and which movement its control
   stands for. The rules above hold for the text and the movement that were read.
-- What `status` shows the operator is only tested.
+- What `status` shows the operator is only tested. So is that a mark which is bad in every
+  revolution gets the line that it holds up shown as stalled.
 - Nothing senses the paper. Pages and lines are counted from where it was when the driver was made
   or a form was last set, so line it up with the top of a page at those times.
 - The hardware is taken on trust: that the marks, the machine's measurements and the bands' letters
@@ -257,9 +284,11 @@ and each overprint counts as a line.
 
 ## What's only tested
 The simulator works out separately which letter each hammer hits. It panics if one is off center by
-more than an eighth of a slug, or if any rule of the printer is broken. Tests run the driver on it
-with generated lines, machines and speeds, with missed, doubled and misread marks, and with late
-orders, noisy sensors, jolts at and between marks, and band changes. They cover:
+more than an eighth of a slug, or if an order breaks a rule of the printer. That includes a hammer
+or a feed after a missed or doubled mark and before the next whole label, but a mark that's only
+late or early from speed or jitter doesn't count there. Tests run the driver on it with generated
+lines, machines and speeds, with missed, doubled and misread marks, and with late orders, noisy
+sensors, jolts at and between marks, and band changes. They cover:
 - that the right letter is really in front of the hammer when it lands, and that any which a change
   of speed spoils is counted as doubtful
 - that firing stops once a jolt stands out from the sensor's noise, and until the band has settled
@@ -274,11 +303,16 @@ orders, noisy sensors, jolts at and between marks, and band changes. They cover:
   feeds and letters as a plain model, and that a job survives a missed or doubled mark at each of
   its marks
 - that an eject at any mark of a line doesn't change when that line is struck or fed
+- that a stalled line finishes with the right letters once the fault is gone
 - the default form, and that a new driver starts at its top
 - that an overprint doesn't wait for hammers that it doesn't use to clear, and with power to spare
   takes a revolution and a few marks from when its own have
 - the table's lines a minute, to within 1%, and its worst cases, over 5,000 lines at each limit
 - lines at the corners of the limits on bands, pitches, power and times
+
+Other tests hold the simulator's flutter to a fraction of its mean speed at the time, and its
+running time to the number of marks plus the number of changes of speed. An hour's printing takes
+about 1.4 s to simulate, even with a change each second.
 
 It isn't proved that the driver never panics. Its memory is only measured by hand: the
 script test/rarest_letter.stet, whose plan spans 132 revolutions of the longest band, peaks at under

@@ -1,7 +1,7 @@
 // Replays a band whose speed keeps changing a little, and times that on this computer's clock.
 
-import ../demo/shop
 import ../bandprinter { Driver }
+import ../demo/shop
 import ../machine { Machine, Mechanism, Span }
 import ../simulator { Motion, PartOfSlug, Printer, SpeedChange }
 
