@@ -1,14 +1,5 @@
 # Notes
 
-## Open questions
-- **Is a line broken off by a mark that was already overdue when the line was started?** `status`
-  says `searching` from the moment that a mark is overdue, but `load` isn't told the time. So each
-  mark's status is compared with the status at the mark before, and that late mark counts.
-- **May a simulated mark that's due on exactly half a microsecond round the other way?** A run with
-  no flutter is to keep its marks. With several changes of speed at a `past` such as 0.1, which a
-  float can't hold exactly, such a tie was decided by the rounding errors of adding up every change
-  again at each mark. That's what made a run crawl, so those marks can be 1 µs from where they were.
-
 ## Rules that must always hold
 Each record of a job counts as a line, and so does each overprint.
 
@@ -93,11 +84,13 @@ Each record of a job counts as a line, and so does each overprint.
 ### Stalls
 - A record that's held hasn't been started, so it's never broken off. Nor is an eject.
 - The feed before a job's first record isn't a hammer, so it doesn't start the count again.
+- A mark that's overdue breaks off a line even if that was started after the mark was due.
 - A blank line can stall too, as it waits for the paper or for a ready band.
 
 ### The simulator
 - Its timer starts at 0. A mark that would come before the last one that was sensed, even an echo,
   has that one's time, and later marks aren't moved by that.
+- A mark that's due on exactly half a microsecond may round either way.
 - Flutter swings once in 1,000 slugs, counted from the start of the run, whatever the speed does.
 - It panics at a feed from an echo, or the mark after a missed one, until the next whole label, even
   if no band has been identified. The first mark that's sensed shows no fault, so a feed may follow
