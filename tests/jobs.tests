@@ -81,6 +81,16 @@ test "a second job skips to the top of the next page" {
   expect desk.orders.feeds[1].at == desk.orders.feeds[0].rests_at
 }
 
+test "a job's first record is struck over a line that stayed at its stop" {
+  var desk = Desk()
+  desk.print("OLD", :stay)
+  desk.print_job(["1NEW"])
+  expect desk.places() == "1:1 1:1" and desk.feeds() == [1] and desk.rig.printer.paper == ["OLD"]
+  for column, letters in ["ON", "LE", "DW"] {
+    expect desk.rig.printer.letters_at(0, column) == letters
+  }
+}
+
 test "a job goes on after refusals as if they hadn't happened" {
   var desk = Desk.on_short_form()
   desk.add_record(" A")

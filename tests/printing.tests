@@ -4,6 +4,7 @@ import ../bandprinter { Driver, DuplicateBand, Missing }
 import ../machine { Machine, Pitch, PowerLimit, Span }
 import ../simulator { Motion, Printer }
 import ../src/samples { machine_with }
+import ./desk { Desk }
 import ./rig { Rig, letters }
 
 type Letter = Char where it is 'A'..='F' | 'Z' | '£' | '€' | ' '
@@ -24,6 +25,22 @@ test "a line is printed, and what the band lacks is reported" {
     Missing { column: 6, letter: '\t' },
     Missing { column: 17, letter: 'é' },
   ]
+}
+
+test "a combining accent and a no-break space each take a column, and are reported" {
+  var desk = Desk()
+  desk.print_plain("E\u{301}TAT\u{a0}")
+  expect desk.rig.printer.paper == ["E TAT"]
+  expect desk.reports[0].missing
+    == [Missing { column: 1, letter: '\u{301}' }, Missing { column: 5, letter: '\u{a0}' }]
+}
+
+test "whitespace at a line's end doesn't count toward its length, but a no-break space does" {
+  full = "A".repeat(132)
+  var desk = Desk()
+  expect desk.rig.driver.load(full + "\u{a0}") fails :too_long
+  desk.print_plain(full + " \t\u{c}\r\n")
+  expect desk.rig.printer.paper == [full] and desk.reports[0].missing.is_empty()
 }
 
 test "any page comes out right, on any machine and at any speed" (

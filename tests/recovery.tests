@@ -119,6 +119,24 @@ test "if the missed mark is in a label, printing resumes at the one after" {
   expect print_claims(255, :missed, 370) == 768
 }
 
+// This is a limit, and README.md warns of it. The label always seems to end two slugs early.
+test "dirt that stays on three marks garbles a line, and nothing warns of it" {
+  machine = Machine { ..machine_with(132, 8), flight_times: List.filled(132, Span(1200us)) }
+  var rig = Rig(machine, band: Band(255, alphabet.repeat(8)))
+  while rig.driver.status(rig.printer.now) is not :ready(_) { rig.run(1) }
+  for mark in 1..=7 * 384 {
+    if mark % 384 is 363 | 364 | 366 { rig.printer.inject(:misread) }
+    if rig.step() is some(report) { expect report.missing.is_empty() }
+    if mark == 5 * 384 { rig.driver.load("CLAIM 4471 PAID $1,250.00") }
+    if mark >= 5 * 384 {
+      expect rig.driver.status(rig.printer.now) == :ready(255) and not rig.driver.is_stalled()
+    }
+  }
+
+  expect rig.printer.paper == ["AJ'GK 225Z N'GB -Z903Y8YY"]
+  expect rig.driver.doubtful_strikes(rig.printer.now) == 0
+}
+
 // The marks that have to be misread for the band's label to seem to end at mark `end`.
 fn forgery(band: Band, end: Int) -> List<Int> {
   track = timing_track(band)

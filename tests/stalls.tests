@@ -2,7 +2,7 @@
 // first ready, which is slug 0's.
 
 import ../band { Band }
-import ../bandprinter { Driver }
+import ../bandprinter { Driver, Missing }
 import ../machine { Mark, Mechanism }
 import ../simulator { Fault, Motion, Printer, SpeedChange }
 import ../src/samples { machine_with }
@@ -151,6 +151,47 @@ test "a record can only stall once it's started, and its report ends that with n
 
   _ = rig.finish()
   expect rig.printer.peak_load == 0 and not rig.driver.is_stalled()
+}
+
+test "an eject waits behind a stalled line, and follows it once it's mended" {
+  var rig = ready_rig()
+  rig.driver.load(line)
+  for _ in 0..5 { _ = revolve(edit rig, :missed(10)) }
+  expect rig.driver.is_stalled()
+
+  rig.driver.eject()
+  for _ in 0..5 {
+    expect not revolve(edit rig, :missed(10)).is_stalled.has(false)
+  }
+
+  expect rig.printer.paper.is_empty()
+
+  var desk = Desk { machine: readme_machine(), rig }
+  desk.wait()
+  expect desk.feeds() == [1, 65] and desk.rig.printer.paper == [line] + List<Text>.filled(65, "")
+  desk.print_plain("B")
+  expect desk.places() == "1:1 2:1" and desk.reports[0].missing.is_empty()
+}
+
+test "a line stays stalled through a change of band, until the new one fires a hammer" {
+  machine = readme_machine()
+  bands = [Band(48, readme_letters), Band(49, readme_letters.replace("$", "="))]
+  var rig = Rig { driver: Driver(machine, bands), printer: Printer(machine, bands[0]) }
+  while rig.driver.status(rig.printer.now) is not :ready(_) { rig.run(1) }
+  rig.driver.load(line)
+  for _ in 0..5 { _ = revolve(edit rig, :missed(10)) }
+
+  rig.printer.change_band(bands[1])
+  rig.run(1)
+  while rig.driver.status(rig.printer.now) == :searching {
+    expect rig.driver.is_stalled()
+    rig.run(1)
+  }
+
+  expect rig.driver.status(rig.printer.now) == :ready(49) and rig.driver.is_stalled()
+  expect rig.finish().missing == [Missing { column: 16, letter: '$' }]
+  expect rig.printer.paper == ["CLAIM 4471 PAID  1,250.00"] and not rig.driver.is_stalled()
+  rig.run(384)
 }
 
 type Call = load(Bool) | add_record(Bool) | end_job | eject
