@@ -58,8 +58,13 @@ LoadError is Shown {
   }
 }
 
-// A line that's been accepted. It can be started once the movement after it is known.
+// A line that's been accepted. It can be started once the movement after it is known. Only a job's
+// first has a `feed_before`, which is how far the paper has yet to move before it's struck.
 data Entry { text: Text, feed_before: Distance = 0, unknown_control: Char? = none }
+
+// A line that's been started, and not yet reported. `breaks` is how often it has been broken off
+// since its start or its latest hammer.
+data Line { entry: Entry, feed_after: Distance, breaks: Size = 0 }
 
 const first_place = Place { page: 1, line: 1 }
 
@@ -72,21 +77,16 @@ pub type Driver {
   interlock: Interlock,
   landings: Landings,
   status_at_last_mark: Status = :searching,
-  // Whether a line has been started, and not yet reported. A held record hasn't been started.
-  is_printing: Bool = false,
+  // The line that's being printed. A held record hasn't been started.
+  line: Line? = none,
   // Whether an eject has been accepted, and its feed not yet ordered.
   is_ejecting: Bool = false,
-  // Whether it's doing either.
+  // Whether there's a line or an eject to finish. It's a field because importers read it as one,
+  // and `set_work` keeps it in step with those two.
   pub readonly is_busy: Bool = false,
-  // How often the current line has been broken off since its start or its latest hammer.
-  breaks: Size = 0,
   form: Form = Form.default(),
   // Where the paper is, once the feeds that have been ordered are over.
   place: Place = first_place,
-  // How far it has yet to move before the current line, if that's a job's first, and after it.
-  feed_before: Distance = 0,
-  feed_after: Distance = 0,
-  unknown_control: Char? = none,
   // The latest record of a job. A job is open for just as long as there is one.
   held: Entry? = none,
   // How far the band has moved since the plan was made.
@@ -100,29 +100,28 @@ pub type Driver {
   }
 
   claim @place.line <= @form.length
-  claim @is_busy == (@is_printing or @is_ejecting)
+  claim @is_busy == (@line is not none or @is_ejecting)
 
   // Each line starts with no breaks, and only a mark can add one or start the count again.
-  claim @is_printing or @breaks == 0
   claim every pub method except [on_mark] {
-    @breaks == old @breaks and @status_at_last_mark == old @status_at_last_mark
+    @breaks() == (old self).breaks() and @status_at_last_mark == old @status_at_last_mark
   }
 
-  // A plan is for the current line, on the band that's installed, from where that is now.
+  // A plan is for the current line, once the paper has been fed to that. It's for the band that's
+  // installed, from where that is now.
   claim if not @planner.strikes.is_empty() {
-    @is_printing and any band in @bands {
+    @line is some(line) and line.entry.feed_before == 0 and any band in @bands {
       @tracker.follows(band.id, band.slug_count) and @is_aimed_at(band)
     }
   }
-
-  // There's none until the paper has been fed to that line.
-  claim @feed_before == 0 or @planner.strikes.is_empty()
 
   // It has at most one strike for a column, and only for one that's still to be struck.
   claim every column: Int { @planner.strikes_for(column) <= 1 }
   claim every strike in @planner.strikes {
     strike.column < @interlock.unstruck.size and @interlock.unstruck[strike.column] != ' '
   }
+
+spec fn Driver.breaks(self) -> Int { @line?.breaks else 0 }
 
 // Says that each planned strike will find its column's letter in front of it.
 spec fn Driver.is_aimed_at(self, band: Band) -> Bool {
@@ -158,11 +157,7 @@ spec fn Driver.knows_same_as(self, earlier: Driver) -> Bool {
 
 // Says that an entry is the current line, and that none of it has been struck.
 spec fn Driver.has_started(self, entry: Entry) -> Bool {
-  @is_printing
-    and @interlock.line == entry.text.char_list()
-    and @interlock.fired.size == 0
-    and @feed_before == entry.feed_before
-    and @unknown_control == entry.unknown_control
+  @line?.entry == entry and @interlock.line == entry.text.char_list() and @interlock.fired.size == 0
 }
 
 // `bands` has every band that an operator might install.
@@ -210,12 +205,12 @@ pub fn Driver.late_orders(self) -> Size { @interlock.late_orders }
 // mark that took the status from `ready` to anything else. It's kept, and resumes when it can, but
 // a mark that's bad in every revolution can hold it up for good. So show this to the operator.
 pub fn Driver.is_stalled(self) -> Bool {
-  claim result == (@breaks >= 3)
+  claim result == (@breaks() >= 3)
 
   // The operator is never called to a printer that has no line to print.
-  claim if result { @is_printing and @is_busy }
+  claim if result { @line is not none and @is_busy }
 
-  @breaks >= breaks_to_stall
+  @line is some(line) and line.breaks >= breaks_to_stall
 }
 
 // Takes the paper to be at the top of this form's first page. Nothing moves.
@@ -242,11 +237,11 @@ pub fn Driver.load(edit self, line: Str, movement: Movement = :space(1)) fails L
       or line.trim_end().char_count() > @interlock.machine.columns()
       or not @form.allows(movement))
   claim if succeeds {
-    @is_printing and @interlock.line == line.trim_end().char_list() and @interlock.fired.size == 0
-  }
-
-  claim if succeeds {
-    @feed_before == 0 and @form.moves_by(@place.line, movement, @feed_after)
+    @line is some(started)
+      and @has_started(started.entry)
+      and started.entry.text == line.trim_end()
+      and started.entry.feed_before == 0
+      and @form.moves_by(@place.line, movement, started.feed_after)
   }
 
   claim if fails { identical(self, old self) }
@@ -283,7 +278,8 @@ pub fn Driver.add_record(edit self, record: Str) fails LoadError {
   claim if succeeds and old @held is some(released) and @held is some(held) {
     from = @form.place_after(@place, released.feed_before)
     @has_started(released)
-      and @form.moves_by(from.line, given.movement, @feed_after)
+      and @line is some(started)
+      and @form.moves_by(from.line, given.movement, started.feed_after)
       and held.feed_before == 0
   }
 
@@ -316,7 +312,7 @@ pub fn Driver.add_record(edit self, record: Str) fails LoadError {
 pub fn Driver.end_job(edit self) fails LoadError {
   claim fails == old @is_busy
   claim if succeeds and old @held is some(last) {
-    @has_started(last) and @feed_after == 1 and @held is none
+    @has_started(last) and @line?.feed_after == 1 and @held is none
   } else {
     identical(self, old self)
   }
@@ -341,8 +337,7 @@ pub fn Driver.eject(edit self) fails LoadError {
 
   if @held is not none { fail :job_open }
 
-  @is_ejecting = true
-  @is_busy = true
+  @set_work(@line, is_ejecting: true)
 }
 
 // Returns a line without the whitespace at its end, if that fits the printer.
@@ -356,15 +351,20 @@ fn Driver.distance(self, from: Size, movement: Movement) -> Distance fails LoadE
   @form.distance(from, movement) catch e { fail :no_stop(e.channel) }
 }
 
-fn Driver.start(edit self, entry: Entry, feed_after: Distance) {
+fn Driver.start(edit self, take entry: Entry, feed_after: Distance) {
   proved require not @is_busy
 
   @interlock.start_line(entry.text)
-  @feed_before = entry.feed_before
-  @feed_after = feed_after
-  @unknown_control = entry.unknown_control
-  @is_printing = true
-  @is_busy = true
+  @set_work(Line { entry, feed_after }, is_ejecting: false)
+}
+
+// Every line and eject begins and ends here.
+fn Driver.set_work(edit self, take line: Line?, is_ejecting: Bool) {
+  proved require @planner.strikes.is_empty() or line == @line
+
+  @line = line
+  @is_ejecting = is_ejecting
+  @is_busy = @line is not none or is_ejecting
 }
 
 // Call this for every mark, even between lines. Returns a report once the line's last hammer and
@@ -401,7 +401,7 @@ pub fn Driver.on_mark(edit self, mark: Mark) -> Report? uses Mechanism {
   claim if @tracker.is_recovering { Mechanism.advance_paper never called }
 
   // An eject only waits for that, and for a line. Then one feed takes the paper to a new page.
-  spec is_eject_next = old @is_ejecting and not old @is_printing
+  spec is_eject_next = old @is_ejecting and old @line is none
   claim @is_ejecting == if is_eject_next { @tracker.is_recovering } else { old @is_ejecting }
   claim if is_eject_next and not @tracker.is_recovering {
     Mechanism.advance_paper.calls.size == 1
@@ -410,7 +410,7 @@ pub fn Driver.on_mark(edit self, mark: Mark) -> Report? uses Mechanism {
   }
 
   // Without a line, as for an eject, nothing is struck or reported.
-  claim if not old @is_printing { Mechanism.fire never called and result is none }
+  claim if old @line is none { Mechanism.fire never called and result is none }
 
   // Nothing is printed unless the band is ready. That takes one of the driver's bands whose label
   // the marks have shown, at its own length, since they last stopped.
@@ -471,47 +471,57 @@ pub fn Driver.on_mark(edit self, mark: Mark) -> Report? uses Mechanism {
 
   // Each of a line's two movements is one order, unless it's of no lines. The one before it is made
   // once, and the one after it comes with its report.
-  spec line_feed = if old @feed_before > 0 { old @feed_before } else { old @feed_after }
-  spec next_feed = if old @is_printing { line_feed } else { old @form.length + 1 - old @place.line }
-  claim before Mechanism.advance_paper(lines, _) { lines == next_feed and old @is_busy }
-  claim if not is_eject_next {
-    Mechanism.advance_paper.calls.size
-      == Int(if result is none { @feed_before != old @feed_before } else { old @feed_after > 0 })
+  spec feed_before = old @line?.entry.feed_before else 0
+  spec feed_after = old @line?.feed_after else 0
+  spec line_feed = if feed_before > 0 { feed_before } else { feed_after }
+  spec next_feed = if old @line is none {
+    old @form.length + 1 - old @place.line
+  } else {
+    line_feed
   }
 
-  claim if not old @is_printing { @feed_before == old @feed_before }
-  claim @feed_before == 0 or @feed_before == old @feed_before
-  claim @feed_after == old @feed_after and @unknown_control == old @unknown_control
+  claim before Mechanism.advance_paper(lines, _) { lines == next_feed and old @is_busy }
+  claim if not is_eject_next {
+    Mechanism.advance_paper.calls.size == Int(
+      if result is none { (@line?.entry.feed_before else 0) != feed_before } else { feed_after > 0 }
+    )
+  }
+
+  claim if @line is some(line) {
+    (line.entry.feed_before == 0 or line.entry.feed_before == feed_before)
+      and line.feed_after == feed_after
+      and line.entry.unknown_control == old @line?.entry.unknown_control
+  }
+
   claim @held == old @held and identical(@form, old @form)
 
   // The line is struck and reported between those two, and its place follows the feeds exactly.
-  claim before Mechanism.fire(_, _) {
-    old @feed_before == 0 and Mechanism.advance_paper never called
-  }
+  claim before Mechanism.fire(_, _) { feed_before == 0 and Mechanism.advance_paper never called }
 
   claim @form.row_of(@place)
     == @form.row_of(old @place) + if Mechanism.advance_paper called { next_feed } else { 0 }
   claim if result is some(report) {
-    old @feed_before == 0
+    feed_before == 0
       and report.place == old @place
-      and report.unknown_control == @unknown_control
+      and report.unknown_control == old @line?.entry.unknown_control
   }
 
   // Only a loaded line is reported, and then it's done with.
   claim if result is none {
-    @is_printing == old @is_printing
+    (@line is none) == (old @line is none)
   } else {
-    old @is_printing and not @is_printing
+    old @line is not none and @line is none
   }
 
   // A line is broken off whenever a mark takes the status from ready to anything else. The count of
   // those starts again at its report, and at a hammer that the mechanism really fires.
-  spec was_ready_with_line = old @is_printing and old @status_at_last_mark is :ready(_)
+  spec was_ready_with_line = old @line is not none and old @status_at_last_mark is :ready(_)
   claim @status(mark.at) == @status_at_last_mark
   claim if Mechanism.fire returned true or result is not none {
-    @breaks == 0
+    @breaks() == 0
   } else {
-    @breaks == old @breaks + Int(was_ready_with_line and @status(mark.at) is not :ready(_))
+    @breaks()
+      == (old self).breaks() + Int(was_ready_with_line and @status(mark.at) is not :ready(_))
   }
 
   if @tracker.last_mark_at is some(previous) and @tracker.is_on_time(mark.at) {
@@ -521,7 +531,7 @@ pub fn Driver.on_mark(edit self, mark: Mark) -> Report? uses Mechanism {
   }
 
   (position, installed) = locate(edit @tracker, mark, @bands) catch status {
-    if @is_printing and @status_at_last_mark is :ready(_) { @breaks += 1 }
+    if @status_at_last_mark is :ready(_) and edit @line is some(line) { line.breaks += 1 }
 
     // The interlock still knows which columns are left, so the line can be resumed.
     @status_at_last_mark = status
@@ -533,7 +543,7 @@ pub fn Driver.on_mark(edit self, mark: Mark) -> Report? uses Mechanism {
   }
 
   @status_at_last_mark = :ready(position.band_id)
-  if not @is_printing {
+  if @line is none {
     @eject_if_due(mark.at)
     return none
   }
@@ -574,9 +584,11 @@ pub fn Driver.on_mark(edit self, mark: Mark) -> Report? uses Mechanism {
   // Waiting for the paper keeps a plan's start close to the mark that it's measured from.
   if @interlock.paper_rests_at > mark.at + @tracker.longest_gap * 2 { return none }
 
-  if @feed_before > 0 {
-    @move_paper(@feed_before, mark.at)
-    @feed_before = 0
+  edit line = try @line
+  feed = replace(edit line.entry.feed_before, 0)
+  (feed_last, unknown_control) = (line.feed_after, line.entry.unknown_control)
+  if feed > 0 {
+    @move_paper(feed, mark.at)
     return none
   }
 
@@ -585,21 +597,17 @@ pub fn Driver.on_mark(edit self, mark: Mark) -> Report? uses Mechanism {
     return none
   }
 
-  @is_printing = false
-  @is_busy = @is_ejecting
-  @breaks = 0
-  missing = @interlock.letters_left()
-  report = Report { place: @place, missing, unknown_control: @unknown_control }
-  @move_paper(@feed_after, mark.at)
+  report = Report { place: @place, missing: @interlock.letters_left(), unknown_control }
+  @set_work(none, @is_ejecting)
+  @move_paper(feed_last, mark.at)
   report
 }
 
 fn Driver.eject_if_due(edit self, now: Timestamp) {
-  if @is_printing or not @is_ejecting { return }
+  if @line is not none or not @is_ejecting { return }
 
   @move_paper(@form.distance_to_next_page(@place.line), now)
-  @is_ejecting = false
-  @is_busy = false
+  @set_work(none, is_ejecting: false)
 }
 
 fn Driver.move_paper(edit self, lines: Distance, now: Timestamp) {
@@ -623,7 +631,7 @@ fn locate(edit tracker: Tracker, mark: Mark, bands: [Band]) -> (Position, Size) 
 // Plans the columns that are left. The plan starts after the next mark, so the time that it takes
 // to make delays no hammer.
 fn Driver.plan(edit self, installed: Size, position: Position) {
-  proved require @is_printing and @feed_before == 0 and @is_at(installed, position)
+  proved require @line?.entry.feed_before == 0 and @is_at(installed, position)
 
   is_still_at = max(@interlock.paper_rests_at, @interlock.last_strike_at)
   wait = max(is_still_at - position.at, @tracker.longest_gap)
@@ -670,7 +678,7 @@ fn Driver.fire_due_hammers(edit self, installed: Size, position: Position) {
 
   claim identical(@tracker, old @tracker) and identical(@bands, old @bands)
   claim before Mechanism.fire(_, at) { at <= position.at + old @tracker.longest_gap }
-  claim if old @feed_before > 0 { Mechanism.fire never called }
+  claim if old @line?.entry.feed_before != 0 { Mechanism.fire never called }
   claim if Mechanism.fire called {
     @interlock.paper_rests_at <= position.at + @tracker.longest_gap
   }
@@ -678,7 +686,8 @@ fn Driver.fire_due_hammers(edit self, installed: Size, position: Position) {
   claim @interlock.line == old @interlock.line and @interlock.machine == old @interlock.machine
   claim @interlock.keeps_records_of(old @interlock)
   claim @interlock.paper_rests_at == old @interlock.paper_rests_at
-  claim @breaks == if Mechanism.fire returned true { 0 } else { old @breaks }
+  claim @line?.entry == old @line?.entry and @line?.feed_after == old @line?.feed_after
+  claim @breaks() == if Mechanism.fire returned true { 0 } else { (old self).breaks() }
 
   deadline = position.at + @tracker.longest_gap
 
@@ -709,7 +718,7 @@ fn Driver.fire_due_hammers(edit self, installed: Size, position: Position) {
 
     if @interlock.fire(strike.column, at) {
       @landings.add(strikes_at, steps, position.mean_gap())
-      @breaks = 0
+      if edit @line is some(line) { line.breaks = 0 }
     }
 
     @planner.remove(index)
