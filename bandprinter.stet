@@ -524,30 +524,56 @@ pub fn Driver.on_mark(edit self, mark: Mark) -> Report? uses Mechanism {
       == (old self).breaks() + Int(was_ready_with_line and @status(mark.at) is not :ready(_))
   }
 
-  if @tracker.last_mark_at is some(previous) and @tracker.is_on_time(mark.at) {
-    @landings.check(previous, mark.at)
-  } else {
-    @landings.give_up()
-  }
-
-  (position, installed) = locate(edit @tracker, mark, @bands) catch status {
-    if @status_at_last_mark is :ready(_) and edit @line is some(line) { line.breaks += 1 }
-
-    // The interlock still knows which columns are left, so the line can be resumed.
-    @status_at_last_mark = status
-    @planner.clear()
-
-    // An eject aims at nothing, so it needs no band. But no feed may follow a late or early mark.
-    if not @tracker.is_recovering { @eject_if_due(mark.at) }
-    return none
-  }
-
-  @status_at_last_mark = :ready(position.band_id)
+  @check_landings(mark.at)
+  ready = @follow_band(mark)
   if @line is none {
     @eject_if_due(mark.at)
     return none
   }
 
+  (position, installed) = try ready
+  @fire_due_hammers(installed, position)
+  if not @planner.strikes.is_empty() {
+    // Any strike that's left shows that the line isn't done.
+    spec column = @planner.strikes[0].column
+    prove @is_aimed_at(@bands[installed])
+    prove @interlock.unstruck[column] != ' '
+      and @bands[installed].letters.has(@interlock.unstruck[column])
+    return none
+  }
+
+  // Waiting for the paper keeps a plan's start close to the mark that it's measured from.
+  if @interlock.paper_rests_at > mark.at + @tracker.longest_gap * 2 { return none }
+  if @feed_to_line(mark.at) { return none }
+  if @interlock.unstruck.any(letter => letter != ' ' and @bands[installed].has(letter)) {
+    @plan(installed, position)
+    return none
+  }
+
+  @finish_line(mark.at)
+}
+
+// Checks the hammers that have struck since the last mark, before the tracker forgets its time.
+fn Driver.check_landings(edit self, now: Timestamp) {
+  if @tracker.last_mark_at is some(previous) and @tracker.is_on_time(now) {
+    @landings.check(previous, now)
+  } else {
+    @landings.give_up()
+  }
+}
+
+// Brings the status and the plan up to this mark. If the band is ready, it returns the position and
+// which of `bands` is installed.
+fn Driver.follow_band(edit self, mark: Mark) -> (Position, Size)? {
+  (position, installed) = locate(edit @tracker, mark, @bands) catch status {
+    // The line is broken off. The interlock still knows which columns are left, so it can resume.
+    if @status_at_last_mark is :ready(_) and edit @line is some(line) { line.breaks += 1 }
+    @status_at_last_mark = status
+    @planner.clear()
+    return none
+  }
+
+  @status_at_last_mark = :ready(position.band_id)
   @steps_moved += @interlock.machine.slug_pitch
 
   // The band and the plan have both moved on by one slug, so the plan still fits.
@@ -571,50 +597,7 @@ pub fn Driver.on_mark(edit self, mark: Mark) -> Report? uses Mechanism {
     )
   }
 
-  @fire_due_hammers(installed, position)
-  if not @planner.strikes.is_empty() {
-    // Any strike that's left shows that the line isn't done.
-    spec column = @planner.strikes[0].column
-    prove @is_aimed_at(@bands[installed])
-    prove @interlock.unstruck[column] != ' '
-      and @bands[installed].letters.has(@interlock.unstruck[column])
-    return none
-  }
-
-  // Waiting for the paper keeps a plan's start close to the mark that it's measured from.
-  if @interlock.paper_rests_at > mark.at + @tracker.longest_gap * 2 { return none }
-
-  edit line = try @line
-  feed = replace(edit line.entry.feed_before, 0)
-  (feed_last, unknown_control) = (line.feed_after, line.entry.unknown_control)
-  if feed > 0 {
-    @move_paper(feed, mark.at)
-    return none
-  }
-
-  if @interlock.unstruck.any(letter => letter != ' ' and @bands[installed].has(letter)) {
-    @plan(installed, position)
-    return none
-  }
-
-  report = Report { place: @place, missing: @interlock.letters_left(), unknown_control }
-  @set_work(none, @is_ejecting)
-  @move_paper(feed_last, mark.at)
-  report
-}
-
-fn Driver.eject_if_due(edit self, now: Timestamp) {
-  if @line is not none or not @is_ejecting { return }
-
-  @move_paper(@form.distance_to_next_page(@place.line), now)
-  @set_work(none, is_ejecting: false)
-}
-
-fn Driver.move_paper(edit self, lines: Distance, now: Timestamp) {
-  if lines == 0 { return }
-
-  @interlock.feed(lines, now)
-  @place = @form.place_after(@place, lines)
+  (position, installed)
 }
 
 // Passes a mark to the tracker, and returns the position and which of `bands` is installed. If
@@ -628,23 +611,14 @@ fn locate(edit tracker: Tracker, mark: Mark, bands: [Band]) -> (Position, Size) 
   (position, installed)
 }
 
-// Plans the columns that are left. The plan starts after the next mark, so the time that it takes
-// to make delays no hammer.
-fn Driver.plan(edit self, installed: Size, position: Position) {
-  proved require @line?.entry.feed_before == 0 and @is_at(installed, position)
+// An eject aims at nothing, so it needs no band. But no feed may follow a late or early mark.
+fn Driver.eject_if_due(edit self, now: Timestamp) {
+  proved require @line is none
 
-  is_still_at = max(@interlock.paper_rests_at, @interlock.last_strike_at)
-  wait = max(is_still_at - position.at, @tracker.longest_gap)
+  if not @is_ejecting or @tracker.is_recovering { return }
 
-  // A hammer is fired up to a step before the first one that's counted in its flight.
-  start = position.steps_in(wait, @interlock.machine) + 1
-  @planner.plan(@interlock.unstruck, @bands[installed], position.slug, column => {
-    // After a line that stayed, some hammers may need longer to clear.
-    own_wait = @interlock.ready_at(column) - position.at
-    if own_wait <= wait { start } else { position.steps_in(own_wait, @interlock.machine) + 1 }
-  })
-
-  @steps_moved = 0
+  @move_paper(@form.distance_to_next_page(@place.line), now)
+  @set_work(none, is_ejecting: false)
 }
 
 // Orders each hammer that has to fire before the next mark is overdue. One that can't be fired
@@ -724,4 +698,50 @@ fn Driver.fire_due_hammers(edit self, installed: Size, position: Position) {
     @planner.remove(index)
     prove @planner.strikes_for(strike.column) == 0
   }
+}
+
+// Orders the feed that comes before the line, if that's still to be made. Returns whether it did.
+fn Driver.feed_to_line(edit self, now: Timestamp) -> Bool {
+  edit line = @line else return false
+  lines = replace(edit line.entry.feed_before, 0)
+  @move_paper(lines, now)
+  lines > 0
+}
+
+// Plans the columns that are left. The plan starts after the next mark, so the time that it takes
+// to make delays no hammer.
+fn Driver.plan(edit self, installed: Size, position: Position) {
+  proved require @line?.entry.feed_before == 0 and @is_at(installed, position)
+
+  is_still_at = max(@interlock.paper_rests_at, @interlock.last_strike_at)
+  wait = max(is_still_at - position.at, @tracker.longest_gap)
+
+  // A hammer is fired up to a step before the first one that's counted in its flight.
+  start = position.steps_in(wait, @interlock.machine) + 1
+  @planner.plan(@interlock.unstruck, @bands[installed], position.slug, column => {
+    // After a line that stayed, some hammers may need longer to clear.
+    own_wait = @interlock.ready_at(column) - position.at
+    if own_wait <= wait { start } else { position.steps_in(own_wait, @interlock.machine) + 1 }
+  })
+
+  @steps_moved = 0
+}
+
+// Reports the line, and orders the feed that follows it.
+fn Driver.finish_line(edit self, now: Timestamp) -> Report? {
+  proved require @planner.strikes.is_empty()
+
+  line = try @line
+  missing = @interlock.letters_left()
+  report = Report { place: @place, missing, unknown_control: line.entry.unknown_control }
+  @move_paper(line.feed_after, now)
+  @set_work(none, @is_ejecting)
+  report
+}
+
+fn Driver.move_paper(edit self, lines: Distance, now: Timestamp) {
+  if lines == 0 { return }
+
+  @interlock.feed(lines, now)
+  @place = @form.place_after(@place, lines)
 }
