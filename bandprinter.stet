@@ -123,6 +123,16 @@ pub type Driver {
 
 spec fn Driver.breaks(self) -> Int { @line?.breaks else 0 }
 
+// The driver's band that the latest mark showed to be ready, if there is one.
+spec fn Driver.ready_band(self) -> Band? {
+  @bands.first_where(band => @status_at_last_mark == :ready(band.id))
+}
+
+// Says that the band that's ready has this letter.
+spec fn Driver.can_strike(self, letter: Char) -> Bool {
+  @ready_band() is some(band) and band.letters.has(letter)
+}
+
 // Says that each planned strike will find its column's letter in front of it.
 spec fn Driver.is_aimed_at(self, band: Band) -> Bool {
   every strike in @planner.strikes {
@@ -371,24 +381,41 @@ fn Driver.set_work(edit self, take line: Line?, is_ejecting: Bool) {
 // any paper feed have been ordered, and the next line can then be loaded, unless an eject is
 // waiting.
 pub fn Driver.on_mark(edit self, mark: Mark) -> Report? uses Mechanism {
+  // The interlock. Every order goes through it. Its claims speak of its records, so those must
+  // never be started afresh.
   claim never uses Mechanism except [Interlock.fire, Interlock.feed]
-  claim never uses Mechanism except [Driver.fire_due_hammers, Interlock.feed]
-  claim @interlock.line == old @interlock.line and @interlock.machine == old @interlock.machine
-
-  // The interlock's claims speak of its records, so those must never be started afresh.
   claim @interlock.keeps_records_of(old @interlock)
+  claim @interlock.line == old @interlock.line and @interlock.machine == old @interlock.machine
   claim if Mechanism.advance_paper never called {
     @interlock.paper_rests_at == old @interlock.paper_rests_at
   }
 
-  // A mark that's late or early starts the count of unbroken marks again. Nothing fires until that
+  // Knowing the band. It's only ready if it's one of the driver's, and the marks have shown its
+  // label, at its own length, since they last stopped. After a late or early mark, that label has
+  // to end where it's expected, or the band has to be identified afresh.
+  claim @tracker.marks == old @tracker.marks + [mark] and identical(@bands, old @bands)
+  claim @status(mark.at) == @status_at_last_mark
+  claim if @status_at_last_mark != :searching { @tracker.shows_band() }
+  claim if @status_at_last_mark is :ready(_) {
+    @ready_band() is some(band) and @tracker.shows_place_on(band.id, band.slug_count)
+  }
+
+  // Nothing is printed unless the band is ready. Only an eject's feed doesn't need it.
+  spec is_eject_next = old @is_ejecting and old @line is none
+  claim if Mechanism.fire called
+      or (Mechanism.advance_paper called and not is_eject_next)
+      or result is not none {
+    @status_at_last_mark is :ready(_)
+  }
+
+  // Late and early marks. One starts the count of unbroken marks again. Nothing fires until that
   // count is as long as a label, or is ever set to fire after the next mark would be overdue.
   spec gap_is_right = old @tracker.last_mark_at is some(previous)
     and old @interlock.machine.shortest_gap
       <= mark.at - previous
       <= old @interlock.machine.longest_gap
   spec unbroken_marks = if gap_is_right { old @tracker.unbroken_marks + 1 } else { 1 }
-  claim @tracker.unbroken_marks == unbroken_marks and @tracker.last_mark_at == mark.at
+  claim @tracker.unbroken_marks == unbroken_marks
   claim before Mechanism.fire(_, at) {
     unbroken_marks >= label.size and at <= mark.at + old @interlock.machine.longest_gap
   }
@@ -397,53 +424,38 @@ pub fn Driver.on_mark(edit self, mark: Mark) -> Report? uses Mechanism {
   spec is_bad = old @tracker.last_mark_at is not none and not gap_is_right
   claim @tracker.is_recovering
     == (@status_at_last_mark == :searching and (is_bad or old @tracker.is_recovering))
-  claim if @status_at_last_mark != :searching { @tracker.shows_band() }
   claim if @tracker.is_recovering { Mechanism.advance_paper never called }
 
-  // An eject only waits for that, and for a line. Then one feed takes the paper to a new page.
-  spec is_eject_next = old @is_ejecting and old @line is none
-  claim @is_ejecting == if is_eject_next { @tracker.is_recovering } else { old @is_ejecting }
-  claim if is_eject_next and not @tracker.is_recovering {
-    Mechanism.advance_paper.calls.size == 1
-      and @place.page == old @place.page + 1
-      and @place.line == 1
+  // Hammers. They're only fired by the method that claims their aim, for a line that the paper has
+  // been fed to, and for letters that the band has.
+  spec feed_before = old @line?.entry.feed_before else 0
+  claim never uses Mechanism except [Driver.fire_due_hammers, Interlock.feed]
+  claim before Mechanism.fire(_, _) {
+    old @line is not none and feed_before == 0 and Mechanism.advance_paper never called
   }
 
-  // Without a line, as for an eject, nothing is struck or reported.
-  claim if old @line is none { Mechanism.fire never called and result is none }
-
-  // Nothing is printed unless the band is ready. That takes one of the driver's bands whose label
-  // the marks have shown, at its own length, since they last stopped.
-  claim @tracker.marks == old @tracker.marks + [mark] and identical(@bands, old @bands)
-  claim if Mechanism.fire called
-      or (Mechanism.advance_paper called and not is_eject_next)
-      or result is not none {
-    @status_at_last_mark is :ready(_)
-  }
-
-  claim if @status_at_last_mark is :ready(id) {
-    @tracker.shows_position(id, @tracker.slug()) and any band in @bands {
-      band.id == id and @tracker.shows_revolution(id, band.slug_count, @tracker.measured_at.marks)
-    }
-  }
-
-  // After a late or early mark, it isn't ready until its label has ended where it's expected, or it
-  // has been identified afresh.
-  claim if @status_at_last_mark is :ready(id) {
-    any band in @bands {
-      band.id == id and @tracker.shows_label_in_place(id, band.slug_count)
-    }
-  }
-
-  // A letter that the band lacks is never fired.
   claim every Mechanism.fire(column, _) returned _ {
-    column < @interlock.line.size and any band in @bands {
-      @status_at_last_mark == :ready(band.id) and band.letters.has(@interlock.line[column])
-    }
+    column < @interlock.line.size and @can_strike(@interlock.line[column])
   }
 
-  // A finished line had each of its letters either fired exactly once or reported, and a letter is
-  // only reported if the installed band lacks it.
+  // Reports. A line stays as it was given, but for its first feed, until its one report.
+  claim identical(@form, old @form) and @held == old @held
+  claim if result is none { (@line is none) == (old @line is none) } else { @line is none }
+  claim if @line is some(line) and old @line is some(earlier) {
+    line.feed_after == earlier.feed_after
+      and line.entry.unknown_control == earlier.entry.unknown_control
+      and (line.entry.feed_before == 0 or line.entry.feed_before == feed_before)
+  }
+
+  claim if result is some(report) {
+    old @line is some(line)
+      and feed_before == 0
+      and report.place == old @place
+      and report.unknown_control == line.entry.unknown_control
+  }
+
+  // By then each of its letters was either fired exactly once or reported, and a letter is only
+  // reported if the band lacks it.
   claim if result is some(report) {
     every column, letter in @interlock.line {
       is_reported = any each in report.missing { each.column == column and each.letter == letter }
@@ -452,71 +464,43 @@ pub fn Driver.on_mark(edit self, mark: Mark) -> Report? uses Mechanism {
   }
 
   claim if result is some(report) {
-    any band in @bands {
-      @status_at_last_mark == :ready(band.id)
-        and every each in report.missing { not band.letters.has(each.letter) }
-    }
+    every each in report.missing { not @can_strike(each.letter) }
   }
 
-  // The feed is ordered at the same mark as the last hammer. If a hammer was fired and the line
-  // isn't done, that's because a letter that the band has is still to be struck.
-  claim if Mechanism.fire called and result is none {
-    any band in @bands {
-      @status_at_last_mark == :ready(band.id)
-        and any letter in @interlock.unstruck { letter != ' ' and band.letters.has(letter) }
-    }
-  }
-
-  claim before Interlock.feed(_, _, now) { now == mark.at }
-
-  // Each of a line's two movements is one order, unless it's of no lines. The one before it is made
-  // once, and the one after it comes with its report.
-  spec feed_before = old @line?.entry.feed_before else 0
+  // Feeds. Each is one order for the whole of the movement that's next, and the place follows it.
   spec feed_after = old @line?.feed_after else 0
   spec line_feed = if feed_before > 0 { feed_before } else { feed_after }
-  spec next_feed = if old @line is none {
-    old @form.length + 1 - old @place.line
-  } else {
-    line_feed
-  }
-
+  spec next_feed = if is_eject_next { old @form.length + 1 - old @place.line } else { line_feed }
+  claim before Interlock.feed(_, _, now) { now == mark.at }
   claim before Mechanism.advance_paper(lines, _) { lines == next_feed and old @is_busy }
-  claim if not is_eject_next {
-    Mechanism.advance_paper.calls.size == Int(
-      if result is none { (@line?.entry.feed_before else 0) != feed_before } else { feed_after > 0 }
-    )
-  }
-
-  claim if @line is some(line) {
-    (line.entry.feed_before == 0 or line.entry.feed_before == feed_before)
-      and line.feed_after == feed_after
-      and line.entry.unknown_control == old @line?.entry.unknown_control
-  }
-
-  claim @held == old @held and identical(@form, old @form)
-
-  // The line is struck and reported between those two, and its place follows the feeds exactly.
-  claim before Mechanism.fire(_, _) { feed_before == 0 and Mechanism.advance_paper never called }
-
   claim @form.row_of(@place)
     == @form.row_of(old @place) + if Mechanism.advance_paper called { next_feed } else { 0 }
-  claim if result is some(report) {
-    feed_before == 0
-      and report.place == old @place
-      and report.unknown_control == old @line?.entry.unknown_control
+
+  // The feed before a line is made once. The one after it comes with its report, unless it stays.
+  claim if not is_eject_next {
+    has_fed_to_line = @line is some(line) and line.entry.feed_before != feed_before
+    Mechanism.advance_paper.calls.size
+      == Int(if result is none { has_fed_to_line } else { feed_after > 0 })
   }
 
-  // Only a loaded line is reported, and then it's done with.
-  claim if result is none {
-    (@line is none) == (old @line is none)
-  } else {
-    old @line is not none and @line is none
+  // That's at the same mark as its last hammer. If a hammer was fired and the line isn't done, it's
+  // because a letter that the band has is still to be struck.
+  claim if Mechanism.fire called and result is none {
+    any letter in @interlock.unstruck { letter != ' ' and @can_strike(letter) }
   }
 
-  // A line is broken off whenever a mark takes the status from ready to anything else. The count of
-  // those starts again at its report, and at a hammer that the mechanism really fires.
+  // Ejects. One only waits for a line, or after a late or early mark. Then one feed takes the paper
+  // to a new page.
+  claim @is_ejecting == if is_eject_next { @tracker.is_recovering } else { old @is_ejecting }
+  claim if is_eject_next and not @tracker.is_recovering {
+    Mechanism.advance_paper.calls.size == 1
+      and @place.page == old @place.page + 1
+      and @place.line == 1
+  }
+
+  // Stalls. A line is broken off whenever a mark takes the status from ready to anything else. The
+  // count of those starts again at its report, and at a hammer that the mechanism really fires.
   spec was_ready_with_line = old @line is not none and old @status_at_last_mark is :ready(_)
-  claim @status(mark.at) == @status_at_last_mark
   claim if Mechanism.fire returned true or result is not none {
     @breaks() == 0
   } else {

@@ -180,12 +180,16 @@ pub spec fn Tracker.shows_label_in_place(self, id: u8, slug_count: Int) -> Bool 
       and @expects_label(end, slug_count))
 }
 
-// Says that the marks have identified some band, and show where it is now.
+// Says that the marks have identified a band with this id and length, and show where it is now.
+pub spec fn Tracker.shows_place_on(self, id: u8, slug_count: Int) -> Bool {
+  @shows_position(id, @slug())
+    and @shows_revolution(id, slug_count, @measured_at.marks)
+    and @shows_label_in_place(id, slug_count)
+}
+
+// Says the same of some band.
 pub spec fn Tracker.shows_band(self) -> Bool {
-  @revolution is some(count)
-    and @shows_position(count.band_id, @slug())
-    and @shows_revolution(count.band_id, count.marks, @measured_at.marks)
-    and @shows_label_in_place(count.band_id, count.marks)
+  @revolution is some(count) and @shows_place_on(count.band_id, count.marks)
 }
 
 // The slug that's in front of column 0, if the position is known.
