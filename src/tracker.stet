@@ -2,19 +2,8 @@
 
 import ./history { has_gaps, has_label, has_no_label, has_no_stop }
 import ./label
+import ./speed { Speed, speed_gaps }
 import ../machine { Machine, Mark, Span, Timestamp }
-
-// The speed is averaged over this many gaps, which evens out the sensor's jitter. A label is
-// longer, so they have all been seen by the time that the position is known.
-const speed_gaps = 16
-
-// A change of speed is looked for in runs of up to this many of the latest gaps. It adds up along a
-// run, and jitter doesn't. A longer run would mostly be compared with itself.
-const longest_run = speed_gaps / 2
-
-// The band is steady while the aim is good to a twentieth of a slug. A letter is clipped at an
-// eighth, which leaves room for a speed that goes on changing during a flight.
-const steady_parts_of_slug = 20
 
 // Where the band was at a mark.
 pub data Position {
@@ -58,18 +47,13 @@ fn BadMark.allows_label(self, marks_since: Size, slug_count: Size) -> Bool {
 pub type Tracker {
   pub readonly shortest_gap: Span,
   pub readonly longest_gap: Span,
-  sensor_jitter: Span,
-  // The longest from a mark until a hammer that was ordered at it strikes.
-  lead_time: Duration,
+  speed: Speed,
   pub readonly last_mark_at: Timestamp? = none,
   // How many marks have come since the last one that was missed or false.
   pub readonly unbroken_marks: Size = 0,
   // Whether a mark has been late or early, and the position hasn't been known since.
   pub readonly is_recovering: Bool = false,
   widths: u64 = 0,
-  recent_marks: [Timestamp; speed_gaps] = [0s; speed_gaps],
-  // How many more even gaps in a row it takes to make up for the latest uneven one.
-  marks_to_settle: Size = 0,
   since_label: Count? = none,
   // The count from one label to the next. It outlasts a single bad mark, so that one label is then
   // enough to find the position again, if it ends where it's expected.
@@ -83,7 +67,8 @@ pub type Tracker {
   claim @last_mark_at == @marks.last()?.at
   claim has_gaps(@marks, @marks.size - @unbroken_marks, @marks.size, @shortest_gap, @longest_gap)
   claim every age in 0..min(@unbroken_marks, speed_gaps) {
-    @recent_marks[(@unbroken_marks - 1 - age) % speed_gaps] == @marks[@marks.size - 1 - age].at
+    @speed.recent_marks[(@unbroken_marks - 1 - age) % speed_gaps]
+      == @marks[@marks.size - 1 - age].at
   }
   claim every age in 0..21 {
     if age < @marks.size {
@@ -216,8 +201,7 @@ pub fn Tracker.new(machine: Machine) -> Tracker {
   Tracker {
     shortest_gap: machine.shortest_gap,
     longest_gap: machine.longest_gap,
-    sensor_jitter: machine.sensor_jitter,
-    lead_time: machine.longest_gap + (machine.flight_times.max() else 0s),
+    speed: Speed(machine),
   }
 }
 
@@ -283,17 +267,7 @@ pub fn Tracker.observe(edit self, mark: Mark) -> Position? {
     @since_label = none
   }
 
-  recent_time = mark.at - @recent_marks[@unbroken_marks % speed_gaps]
-  if @unbroken_marks < speed_gaps {
-    // There's no mean to compare this gap with, so it can't show that the band has settled.
-    if @marks_to_settle > 0 { @marks_to_settle = speed_gaps }
-  } else if not @is_even(mark.at, recent_time) {
-    @marks_to_settle = speed_gaps
-  } else if @marks_to_settle > 0 {
-    @marks_to_settle -= 1
-  }
-
-  @recent_marks[@unbroken_marks % speed_gaps] = mark.at
+  recent_time = @speed.measure(mark.at, @unbroken_marks)
   @last_mark_at = mark.at
   @marks = proof_only(@marks + [mark])
   proof history.keeps_labels(old @marks, mark)
@@ -346,29 +320,8 @@ pub fn Tracker.observe(edit self, mark: Mark) -> Position? {
     slug: count.marks,
     at: mark.at,
     recent_time,
-    is_steady: @marks_to_settle == 0,
+    is_steady: @speed.is_steady(),
   }
-}
-
-// The driver aims by the mean of the recent gaps. This says whether that aim would be good enough,
-// even for the slowest hammer, if the band went on at the speed of any run of gaps that ends `at`.
-fn Tracker.is_even(self, at: Timestamp, recent_time: Duration) -> Bool {
-  jitter = @sensor_jitter.micros()
-  recent = recent_time.micros()
-  for gaps in 1..=longest_run {
-    run = (at - @recent_marks[(@unbroken_marks - gaps) % speed_gaps]).micros()
-
-    // How far off the recent time could be for that speed, times `gaps`. Jitter at the run's two
-    // ends can explain some of the difference, but it also blurs the recent time itself.
-    difference = (run * speed_gaps - recent * gaps).abs()
-    drift = max(difference - 2 * jitter * speed_gaps, 0) + 2 * jitter * gaps
-
-    // The aim is off by jitter + drift * lead_time / recent, and a slug takes recent / speed_gaps.
-    error = jitter * recent * gaps + drift * @lead_time.micros()
-    if error * speed_gaps * steady_parts_of_slug > recent * recent * gaps { return false }
-  }
-
-  true
 }
 
 // A late mark means that one was missed, and an early one that the sensor saw one that isn't there.
