@@ -2,6 +2,7 @@
 
 import ./history { has_gaps, has_label, has_no_label, has_no_stop }
 import ./label
+import ./phase { BadMark, Identity, Phase }
 import ./speed { Speed, speed_gaps }
 import ../machine { Machine, Mark, Span, Timestamp }
 
@@ -30,20 +31,6 @@ pub fn Position.steps_in(self, time: Duration, machine: Machine) -> Int {
   (time * (speed_gaps * machine.slug_pitch)).micros().ceil_div(@recent_time.micros())
 }
 
-// A band's id, and a number of marks since its label.
-data Count { band_id: u8, marks: Size }
-
-// A mark that was late or early, and how many came between it and the label before.
-data BadMark { is_late: Bool, marks_before: Size }
-
-// Says whether the band's label may end with this many more marks, counting the bad one. A late
-// mark may have left the count one short, and an early one may have added one.
-fn BadMark.allows_label(self, marks_since: Size, slug_count: Size) -> Bool {
-  count = @marks_before + marks_since
-  corrected = if @is_late { count + 1 } else { count - 1 }
-  count % slug_count == 0 or corrected % slug_count == 0
-}
-
 pub type Tracker {
   pub readonly shortest_gap: Span,
   pub readonly longest_gap: Span,
@@ -53,16 +40,15 @@ pub type Tracker {
   pub readonly unbroken_marks: Size = 0,
   // Whether a mark has been late or early, and the position hasn't been known since.
   pub readonly is_recovering: Bool = false,
+  // A bit for each recent mark, which is 1 for a wide one. The newest is the lowest bit.
   widths: u64 = 0,
-  since_label: Count? = none,
-  // The count from one label to the next. It outlasts a single bad mark, so that one label is then
-  // enough to find the position again, if it ends where it's expected.
-  revolution: Count? = none,
-  // The first of the unbroken marks, if it ended a count from a label.
-  bad_mark: BadMark? = none,
-  // Every mark so far, and how many there were when `revolution` was counted.
+  phase: Phase = :unknown,
+  // Every mark so far, and how many there were when the band's length was last counted.
   pub readonly marks: ProofOnly<List<Mark>> = proof_only([]),
-  pub readonly measured_at: ProofOnly<Tally> = proof_only(Tally { marks: 0 }),
+  measured_at: ProofOnly<Tally> = proof_only(Tally { marks: 0 }),
+  // The first of the unbroken marks, if it lost a band that was being followed. The claims still
+  // speak of it once the band is found again.
+  bad_mark: ProofOnly<BadMark?> = proof_only(none),
 }
   claim @last_mark_at == @marks.last()?.at
   claim has_gaps(@marks, @marks.size - @unbroken_marks, @marks.size, @shortest_gap, @longest_gap)
@@ -76,29 +62,32 @@ pub type Tracker {
     }
   }
 
-  // Marks are only counted from a label that was read whole, with none missed in it or since.
-  claim if @since_label is some(count) { @unbroken_marks >= label.size + count.marks }
-  claim if @since_label is some(count) {
-    has_label(@marks, @marks.size - count.marks, count.band_id)
-      and has_no_label(@marks, @marks.size - count.marks + 1, @marks.size + 1)
-  }
-  claim if @revolution is some(count) {
-    @shows_revolution(count.band_id, count.marks, @measured_at.marks)
-  }
-  claim if @since_label is some(count) and @revolution is some(revolution) {
-    count.band_id == revolution.band_id and count.marks < revolution.marks
+  // What the marks have shown, in each phase.
+  claim if @phase is :measuring(id, marks) { @counts_from_label(id, marks) }
+  claim if @phase is :following(band, slug) {
+    @counts_from_label(band.id, slug)
+      and slug < band.slug_count
+      and @shows_revolution(band.id, band.slug_count, @measured_at.marks)
+      and @shows_label_in_place(band.id, band.slug_count)
   }
 
   // A band's length only outlasts its position across one bad mark, and until the next whole label.
-  claim if @revolution is some(revolution) and @since_label is none {
-    @shows_bad_mark(revolution.band_id)
+  claim if @phase is :lost(band, bad_mark) {
+    @bad_mark == bad_mark
+      and @shows_revolution(band.id, band.slug_count, @measured_at.marks)
+      and @shows_bad_mark(band.id)
       and has_no_label(@marks, @marks.size - @unbroken_marks + label.size, @marks.size + 1)
-  }
-  claim if @revolution is some(revolution) and @since_label is not none {
-    @shows_label_in_place(revolution.band_id, revolution.marks)
   }
 
 pub spec data Tally { marks: Int }
+
+// Says that the latest label had this id, and ended `count` marks ago. It was read whole, with no
+// mark missed in it or since.
+spec fn Tracker.counts_from_label(self, id: u8, count: Int) -> Bool {
+  @unbroken_marks >= label.size + count
+    and has_label(@marks, @marks.size - count, id)
+    and has_no_label(@marks, @marks.size - count + 1, @marks.size + 1)
+}
 
 // Says that the latest label had this id and ended `slug` marks ago, and that every mark from its
 // first to the latest came on time.
@@ -174,18 +163,17 @@ pub spec fn Tracker.shows_place_on(self, id: u8, slug_count: Int) -> Bool {
 
 // Says the same of some band.
 pub spec fn Tracker.shows_band(self) -> Bool {
-  @revolution is some(count) and @shows_place_on(count.band_id, count.marks)
+  @phase is :following(band, _) and @shows_place_on(band.id, band.slug_count)
 }
 
 // The slug that's in front of column 0, if the position is known.
-pub spec fn Tracker.slug(self) -> Int { @since_label?.marks else 0 }
+pub spec fn Tracker.slug(self) -> Int {
+  if @phase is :following(_, slug) { slug } else { 0 }
+}
 
 // Says that the position is known, on a band with this id and length.
 pub spec fn Tracker.follows(self, id: u8, slug_count: Int) -> Bool {
-  @since_label is not none
-    and @revolution is some(count)
-    and count.band_id == id
-    and count.marks == slug_count
+  @phase is :following(band, _) and band.id == id and band.slug_count == slug_count
 }
 
 // Says that `position` is the one for the latest mark.
@@ -241,30 +229,36 @@ pub fn Tracker.observe(edit self, mark: Mark) -> Position? {
   // One bad mark doesn't lose the band's length, and nor does the wait for a whole label. If that's
   // the band's own, it gives the position where it's expected, and elsewhere counts for nothing.
   spec is_on_time = (old self).is_on_time(mark.at)
-  claim if old @since_label is not none and not is_on_time and not (old self).has_stopped(mark.at) {
-    @revolution == old @revolution
+  claim if not is_on_time and not (old self).has_stopped(mark.at) {
+    match old @phase {
+      :following(band, _) => @phase is :lost(kept, _) and kept == band
+      else => @phase == :unknown
+    }
   }
 
-  claim if old @revolution is some(band) and old @since_label is none and is_on_time {
+  claim if old @phase is :lost(band, _) and is_on_time {
     if @unbroken_marks < label.size or has_no_label(@marks, @marks.size, @marks.size + 1) {
-      @revolution == band and @since_label is none
-    } else if has_label(@marks, @marks.size, band.band_id) {
-      if @expects_label(@marks.size, band.marks) {
-        result is not none and @revolution == band
+      @phase == old @phase
+    } else if has_label(@marks, @marks.size, band.id) {
+      if @expects_label(@marks.size, band.slug_count) {
+        result is not none and @follows(band.id, band.slug_count)
       } else {
-        @revolution is none and @since_label is none
+        @phase == :unknown
       }
     }
   }
 
   if not @is_on_time(mark.at) {
-    // A longer silence, or a burst of noise, could hide a change to a band with the same id.
-    if @has_stopped(mark.at) or @since_label is none { @revolution = none }
-    is_late = @is_overdue(mark.at)
-    @bad_mark = @since_label.map(count => BadMark { is_late, marks_before: count.marks })
+    // A longer silence could hide a change to a band with the same id.
+    @phase = if @has_stopped(mark.at) {
+      :unknown
+    } else {
+      @phase.after_bad_mark(@is_overdue(mark.at))
+    }
+
+    @bad_mark = proof_only(if @phase is :lost(_, bad_mark) { bad_mark } else { none })
     if @last_mark_at is not none { @is_recovering = true }  // The very first mark isn't a bad one.
     @unbroken_marks = 0
-    @since_label = none
   }
 
   recent_time = @speed.measure(mark.at, @unbroken_marks)
@@ -273,51 +267,26 @@ pub fn Tracker.observe(edit self, mark: Mark) -> Position? {
   proof history.keeps_labels(old @marks, mark)
   @unbroken_marks += 1
   @widths = (@widths <<% 1) | u64(mark.is_wide)
-  if edit @since_label is some(count) { count.marks += 1 }
+  @phase = @phase.after_mark(@widths)
 
-  // Counting on past a label that wasn't read would take two revolutions for one. This looks back
-  // by a label's length, so as not to see the start of one that's still arriving.
-  if @since_label is some(count)
-      and count.marks >= 2 * label.size
-      and label.is_likely(u32.wrap(@widths >> label.size)) {
-    @since_label = none
-    @revolution = none
-  }
-
-  if @unbroken_marks >= label.size and label.read_id(u32.wrap(@widths)) is some(band_id) {
-    prove has_label(@marks, @marks.size, band_id)
+  if @unbroken_marks >= label.size and label.read_id(u32.wrap(@widths)) is some(id) {
+    prove has_label(@marks, @marks.size, id)
     prove not has_no_label(@marks, @marks.size, @marks.size + 1)
-    if @since_label?.band_id == band_id {
-      @revolution = @since_label
+    if @phase.marks_since_label(id) is not none {
       @measured_at = proof_only(Tally { marks: @marks.size })
-    } else if @revolution is some(known) and known.band_id == band_id {
-      bad_mark = @bad_mark else panic("a band's length was kept without a count or a bad mark")
-      if not bad_mark.allows_label(@unbroken_marks, known.marks) {
-        // Either the label was forged or the count is wrong, so neither can be trusted.
-        @revolution = none
-        return none
-      }
-    } else {
-      @revolution = none
     }
 
-    @since_label = Count { band_id, marks: 0 }
+    @phase = @phase.after_label(id, @unbroken_marks)
+  } else {
+    @phase = @phase.after_no_label()
   }
 
-  count = try @since_label
-  revolution = try @revolution
-  if count.marks >= revolution.marks {
-    // The label didn't come round when it should have, so neither count can be trusted.
-    @since_label = none
-    @revolution = none
-    return none
-  }
-
+  :following(band, slug) = @phase else return none
   @is_recovering = false
   Position {
-    band_id: count.band_id,
-    slug_count: revolution.marks,
-    slug: count.marks,
+    band_id: band.id,
+    slug_count: band.slug_count,
+    slug,
     at: mark.at,
     recent_time,
     is_steady: @speed.is_steady(),
