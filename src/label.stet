@@ -5,7 +5,8 @@
 // The bits never put three wide marks in a row, so they can't look like the start. And no single
 // misread mark makes a label appear with another id, or in another place.
 
-pub const size = 21
+// Five marks for the start, and two for each bit of the id.
+pub const size = 5 + 2 * 8
 
 const start: u32 = 0b01110
 
@@ -18,7 +19,7 @@ pub spec fn is_wide(id: u8, age: Int) -> Bool {
 // for a wide one. The newest is the lowest bit.
 pub fn read_id(widths: u32) -> u8? {
   claim every id: u8 {
-    (result == id) == every age in 0..21 { (((widths >> age) & 1) == 1) == is_wide(id, age) }
+    (result == id) == every age in 0..size { (((widths >> age) & 1) == 1) == is_wide(id, age) }
   }
 
   if ((widths >> 16) & 0b11111) != start { return none }

@@ -56,7 +56,7 @@ pub type Tracker {
     @speed.recent_marks[(@unbroken_marks - 1 - age) % speed_gaps]
       == @marks[@marks.size - 1 - age].at
   }
-  claim every age in 0..21 {
+  claim every age in 0..label.size {
     if age < @marks.size {
       (((@widths >> age) & 1) == 1) == @marks[@marks.size - 1 - age].is_wide
     }
@@ -79,7 +79,9 @@ pub type Tracker {
       and has_no_label(@marks, @marks.size - @unbroken_marks + label.size, @marks.size + 1)
   }
 
-pub spec data Tally { marks: Int }
+// A number of marks with no limit. There's none on how many there can be, and a plain Int in a
+// ProofOnly has to be proved to fit 64 bits.
+spec data Tally { marks: Int }
 
 // Says that the latest label had this id, and ended `count` marks ago. It was read whole, with no
 // mark missed in it or since.
