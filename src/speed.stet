@@ -66,7 +66,7 @@ fn Speed.is_even(self, at: Timestamp, number: Size, recent_time: Duration) -> Bo
 
     // The aim is off by jitter + drift * lead_time / recent, and a slug takes recent / speed_gaps.
     error = jitter * recent * gaps + drift * @lead_time.micros()
-    if error * speed_gaps * steady_parts_of_slug > recent * recent * gaps { return false }
+    if error * (speed_gaps * steady_parts_of_slug) > recent * recent * gaps { return false }
   }
 
   true
