@@ -88,13 +88,14 @@ Each record of a job counts as a line, and so does each overprint.
 - A blank line can stall too, as it waits for the paper or for a ready band.
 
 ### The simulator
-- Its timer starts at 0. A mark that would come before the last one that was sensed, even an echo,
+- Its timer starts at 0. A mark that would come before the last one that was sensed, even a doubled one,
   has that one's time, and later marks aren't moved by that.
 - A mark that's due on exactly half a microsecond may round either way.
 - Flutter swings once in 1,000 slugs, counted from the start of the run, whatever the speed does.
-- It panics at a feed from an echo, or the mark after a missed one, until the next whole label, even
+- It panics at a feed from a doubled mark, or the mark after a missed one, until the next whole label, even
   if no band has been identified. The first mark that's sensed shows no fault, so a feed may follow
-  it. A change of band counts as missed marks, and an echo can't stand in for one that was missed.
+  it. A change of band counts as missed marks, and a doubled mark can stand in for the one that it
+  repeats, but not for one that was missed.
 
 ### Settled
 SPEC.md describes no particular printer, so these were decided here. The owner has accepted them.

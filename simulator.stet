@@ -5,7 +5,7 @@ pub module
 
 import ./band { Band }
 import ./machine { Column, LineCount, Machine, Mark, Mechanism, Span, Timestamp }
-import ./src/label
+import ./src/bearings { Bearings }
 import ./src/spinning_band { SpinningBand }
 
 pub type Motion = spinning_band.Motion
@@ -23,15 +23,6 @@ const clipping_distance = 0.125
 const marks_lost_in_change = 100
 
 data Flight { column: Column, fired_at: Timestamp, strikes_at: Timestamp }
-
-// What the sensor's marks can have told a driver of the band's position.
-type Bearings =
-  | no_mark
-  // There have been marks, with no fault between them, but no whole label.
-  | no_label
-  | known
-  // A mark has been missed or doubled, and no whole label has come since.
-  | lost
 
 pub type Printer {
   machine: Machine,
@@ -67,11 +58,7 @@ pub type Printer {
   // The hammers that were ordered since the last feed, less some that have cleared.
   flights: List<Flight> = [],
   faults: Deque<Fault> = Deque(),
-  // Whether the next true mark will be late, even if an echo comes first.
-  has_missed_mark: Bool = false,
-  // How many marks the sensor has reported since it last lost or invented one.
-  good_marks: Size = 0,
-  bearings: Bearings = :no_mark,
+  bearings: Bearings = :no_mark(false),
 }
   // The timer never goes back.
   claim every method { @now >= old @now }
@@ -116,29 +103,19 @@ pub fn Printer.next_mark(edit self) -> Mark {
   var fault = @faults.pop_front()
   while fault == :missed {
     _ = @band.next_mark()
-    @has_missed_mark = true
+    @bearings = @bearings.after_missed_mark()
     fault = @faults.pop_front()
   }
 
-  if @bearings == :no_mark {
-    // Nothing can show that the first mark to be sensed is late or early.
-    @bearings = :no_label
-  } else if @has_missed_mark or fault == :doubled {
-    @bearings = :lost
-    @good_marks = 0
-  }
-
-  // An echo counts too, since it can stand in for the mark that it repeats.
-  @good_marks += 1
   if fault == :doubled {
+    @bearings = @bearings.after_doubled_mark()
     @now += 1us
     return Mark { at: @now, is_wide: false }
   }
 
   mark = @band.next_mark()
   @now = max(@now, mark.at)
-  @has_missed_mark = false
-  if @band.slug_at_sensor() == 0 and @good_marks >= label.size { @bearings = :known }
+  @bearings = @bearings.after_true_mark(ends_label: @band.slug_at_sensor() == 0)
   Mark { at: @now, is_wide: mark.is_wide != (fault == :misread) }
 }
 
@@ -181,7 +158,7 @@ pub Printer is Mechanism {
   }
 
   fn advance_paper(edit self, lines: LineCount, at: Timestamp) -> Timestamp {
-    if @bearings == :lost {
+    if @bearings.is_lost() {
       panic("the paper was advanced while the band's position was unknown")
     }
 

@@ -124,7 +124,7 @@ test "no mark comes before the last, however large the jitter is beside the gap"
   expect gaps(motion, 1000).all(gap => gap >= 0s)
 }
 
-test "the timer doesn't go back at the first mark, or at the one after an echo" {
+test "the timer doesn't go back at the first mark, or after a doubled one" {
   var printer = printer_with(Motion { gap: 1us, jitter: each(0us, 400us), seed: each(0..4) })
   expect printer.next_mark().at >= 0s
   for _ in 0..3 { printer.inject(:doubled) }
