@@ -1,6 +1,6 @@
+import ./demo/shop { machine_with }
 import ./machine { LineCount, Span }
 import ./simulator { Motion, Printer }
-import ./src/samples { machine_with }
 
 type Flights = List<Micros> where 1 <= it.size <= 24
 type Micros = Int where 1 <= it <= 3000

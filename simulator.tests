@@ -3,7 +3,7 @@
 import runtime
 import sim
 import tasks
-import ./src/samples { machine_with }
+import ./demo/shop { machine_with }
 
 // A steady band that moves a step every 133 microseconds, just as slug 0 passes the sensor.
 fn printer_at_label() -> Printer {

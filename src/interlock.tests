@@ -1,4 +1,4 @@
-import ./samples { machine_with }
+import ../demo/shop { machine_with }
 
 type FakeMechanism {}
 

@@ -1,4 +1,4 @@
-import ./samples { machine_with }
+import ../demo/shop { machine_with }
 
 test "a strike is in doubt once it may be more than a tenth of a slug off center" {
   // Six steps past the first mark is at 750 microseconds, and the sensor may be one out.

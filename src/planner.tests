@@ -1,5 +1,5 @@
+import ../demo/shop { machine_with }
 import ../machine { Pitch, PowerLimit, Span }
-import ./samples { machine_with }
 
 // A is common, D appears once, and Z not at all.
 const band_letters = "ABACABACABACABACABACABAD"

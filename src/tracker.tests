@@ -1,5 +1,5 @@
 import ../band { Band }
-import ./samples { machine_with }
+import ../demo/shop { machine_with }
 import ./spinning_band { Motion, SpinningBand, timing_track }
 
 const slug_count = 48

@@ -14,7 +14,7 @@ table Row | power_limit: PowerLimit | lines_a_minute: Int | worst_revolutions: F
 
 fn main() {
   for row in Row.all {
-    measured = pace.measure(shop.bands()[0], row.power_limit, 5000)
+    measured = pace.measure(shop.readme_band(), row.power_limit, 5000)
     if measured.lines_a_minute * 100 < row.lines_a_minute * 99
         or measured.worst_revolutions > row.worst_revolutions {
       panic("a power limit of {row.power_limit} is slower than the README says: {measured}")

@@ -24,7 +24,7 @@ fn main() {
   }
 
   machine = shop.machine(power_limit: 8)
-  band = shop.bands()[0]
+  band = shop.readme_band()
   var driver = Driver(machine, [band]), printer = Printer(machine, band), places = List<Place>()
   printer.allows_overprinting = true
   driver.set_form(Form(255, stops))

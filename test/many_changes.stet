@@ -12,8 +12,7 @@ const marks_an_hour = 1h / 532us
 // long it took.
 fn replay(name: Str, changes: [SpeedChange], marks: Size, time_limit: Duration) -> Duration {
   start = Clock.monotonic()
-  machine = Machine { ..shop.machine(power_limit: 8), flight_times: List.filled(132, Span(1200us)) }
-  band = shop.bands()[0]
+  (machine, band) = (shop.readme_machine(), shop.readme_band())
   var driver = Driver(machine, [band]), printer = Printer(machine, band, Motion { changes })
   for _ in 0..marks {
     if not driver.is_busy {

@@ -16,7 +16,7 @@ fn step(edit driver: Driver, edit printer: Printer) -> Report? {
 
 fn main() {
   machine = shop.machine(power_limit: 8)
-  band = shop.bands()[0]
+  band = shop.readme_band()
   var driver = Driver(machine, [band]), printer = Printer(machine, band)
   driver.set_form(Form(255, []))
   for _ in 0..pages {

@@ -1,9 +1,9 @@
 // The band changes speed within the machine's limits. Unless a test allows it, the simulator panics
 // at a letter that's more than an eighth of a slug off center.
 
+import ../demo/shop { machine_with }
 import ../machine { Machine, Span }
 import ../simulator { Fault, Motion, PartOfSlug, SpeedChange }
-import ../src/samples { machine_with }
 import ./rig { Rig }
 
 const line = "POLICY 4471-B £980.25 OK"

@@ -2,10 +2,10 @@
 // time and obeys each call as soon as it's accepted. Calls come at any moment, and among faults.
 
 import ../bandprinter { LoadError }
+import ../demo/shop { machine_with }
 import ../form { Form, Movement, Stop }
 import ../machine { Machine, Span }
 import ../simulator { Fault, Motion }
-import ../src/samples { machine_with }
 import ./desk { Desk }
 
 const columns = 3

@@ -3,10 +3,11 @@
 
 import ../band { Band }
 import ../bandprinter { Report }
+import ../demo/shop { readme_letters, readme_machine }
 import ../form { Movement }
 import ../machine { Column, LineCount, Machine, Mechanism, Span, Timestamp }
 import ../simulator { Motion }
-import ../src/samples { machine_with, short_form }
+import ../src/samples { short_form }
 import ./rig { Rig }
 
 pub data Firing { column: Column, at: Timestamp }
@@ -39,12 +40,6 @@ pub data Desk {
   // Whether the status has been `searching` ever since a mark that was late or early.
   awaits_label: Bool = false,
 }
-
-pub fn readme_machine() -> Machine {
-  Machine { ..machine_with(132, 8), flight_times: List.filled(132, Span(1200us)) }
-}
-
-pub const readme_letters = "ABCDEFGHIJKLMNOPQRSTUVWXYZ0123456789.,-/$*&#%@'+".repeat(8)
 
 pub fn Desk.new(
   machine: Machine = readme_machine(),

@@ -1,9 +1,10 @@
 import ../band { Band }
 import ../bandprinter { Status }
+import ../demo/shop { readme_machine }
 import ../form { Form, Movement, Stop }
 import ../machine { Machine }
 import ../simulator { Fault, Motion }
-import ./desk { Desk, readme_machine }
+import ./desk { Desk }
 
 type Step = line(Text) | line_with(Text, Movement) | job(Text) | eject
 

@@ -2,9 +2,9 @@
 
 import ../band { Band }
 import ../bandprinter { Driver, Missing }
+import ../demo/shop { machine_with }
 import ../machine { Machine }
 import ../simulator { Fault, Motion, Printer }
-import ../src/samples { machine_with }
 import ./rig { Rig, letters }
 
 const line = "POLICY 4471-B £980.25 Z."

@@ -2,8 +2,8 @@
 
 import ../band { Band }
 import ../bandprinter { Driver, LoadError }
+import ../demo/shop { readme_band, readme_letters, readme_machine }
 import ../form { Form, Stop }
-import ./desk { readme_letters, readme_machine }
 
 // The message that a call is refused with, if it is.
 fn message_of(call: fn() fails LoadError) -> Text? {
@@ -26,7 +26,7 @@ fn bands_message(ids: [u8], slug_count: Size) -> Text? {
 }
 
 test "a refused line or eject says why" {
-  var driver = Driver(readme_machine(), [Band(48, readme_letters)])
+  var driver = Driver(readme_machine(), [readme_band()])
   expect message_of(() => driver.load("A".repeat(133)))
     == "the line has more characters than the printer has columns"
   expect message_of(() => driver.load("A", :skip(5))) == "the form has no stop for channel 5"

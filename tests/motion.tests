@@ -1,10 +1,11 @@
 // The simulated band's speed, as its marks show it.
 
 import ../band { Band }
+import ../demo/shop { readme_band, readme_letters, readme_machine }
 import ../machine { Span }
 import ../simulator { Flutter, Motion, PartOfSlug, Printer, SpeedChange }
 import ../src/spinning_band { SpinningBand }
-import ./desk { Desk, readme_letters, readme_machine }
+import ./desk { Desk }
 
 type Micros = Int where 1 <= it <= 1_000_000
 type Sixteenths = Int where 0 <= it <= 800
@@ -23,9 +24,7 @@ fn changes_for(shifts: [Shift]) -> List<SpeedChange> {
   })
 }
 
-fn printer_with(motion: Motion) -> Printer {
-  Printer(readme_machine(), Band(48, readme_letters), motion)
-}
+fn printer_with(motion: Motion) -> Printer { Printer(readme_machine(), readme_band(), motion) }
 
 // The time that the band takes from each mark to the next. The first gap ends at mark 1.
 fn gaps(motion: Motion, count: Size) -> List<Duration> {
@@ -93,7 +92,7 @@ test "whatever its speeds, a hammer that's aimed far ahead finds each slug as it
 ) {
   // At these speeds, rounding a mark's time moves it by less than a five-hundredth of a slug.
   changes = changes_for(shifts.map(shift => Shift { ..shift, gap: max(shift.gap, 400) }))
-  var band = SpinningBand(Band(48, readme_letters), Motion { changes, flutter, jitter: 0us })
+  var band = SpinningBand(readme_band(), Motion { changes, flutter, jitter: 0us })
   for _ in 0..10 {
     earlier = copy band
     for _ in 0..42 {
@@ -137,7 +136,7 @@ test "a mark that jitter would put before the last has that one's time, and no o
   seed: Int,
 ) {
   motion = Motion { gap: span(gap), jitter: span(jitter), seed }
-  var printer = printer_with(motion), band = SpinningBand(Band(48, readme_letters), motion)
+  var printer = printer_with(motion), band = SpinningBand(readme_band(), motion)
   for number in 0..100 {
     if number % 7 == 0 {
       printer.inject(:missed)

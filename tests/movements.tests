@@ -1,8 +1,9 @@
 import random
+import ../demo/shop { readme_machine }
 import ../form { Form }
 import ../machine { Machine, Pitch, Span }
 import ../simulator { Motion }
-import ./desk { Desk, readme_machine }
+import ./desk { Desk }
 
 type Flight = Int where 1 <= it <= 1500
 type Rebound = Int where 1 <= it <= 200_000

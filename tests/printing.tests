@@ -1,9 +1,9 @@
 import random
 import ../band { Band }
 import ../bandprinter { Driver, DuplicateBand, Missing }
+import ../demo/shop { machine_with }
 import ../machine { Machine, Pitch, PowerLimit, Span }
 import ../simulator { Motion, Printer }
-import ../src/samples { machine_with }
 import ./desk { Desk }
 import ./rig { Rig, letters }
 

@@ -4,10 +4,10 @@
 
 import ../band { Band }
 import ../bandprinter { Status }
+import ../demo/shop { machine_with, readme_band, readme_letters, readme_machine }
 import ../machine { Machine, Span }
 import ../simulator { Motion, SpeedChange }
 import ../src/label
-import ../src/samples { machine_with }
 import ../src/spinning_band { timing_track }
 import ./rig { Rig }
 
@@ -21,7 +21,6 @@ data Outcome { paper: List<Text>, statuses: List<(Int, Status)> }
 
 type ShortLength = Int where 21 <= it <= 48
 
-const alphabet = "ABCDEFGHIJKLMNOPQRSTUVWXYZ0123456789.,-/$*&#%@'+"
 const even_motion = Motion { flutter: 0.0, jitter: 0us }
 
 // Returns a rig whose band has just been identified, one revolution before mark 0.
@@ -85,11 +84,9 @@ fn Outcome.ready_at(self, trouble: Trouble, id: u8) -> Int {
 // Prints 30 claims on the README's machine and letters, and expects them all to come out right.
 // Returns the mark at which the band was ready again.
 fn print_claims(id: u8, mishap: Mishap, bad_mark: Size, misread: [Int] = []) -> Int {
-  machine = Machine { ..machine_with(132, 8), flight_times: List.filled(132, Span(1200us)) }
-  band = Band(id, alphabet.repeat(8))
   line = "CLAIM 4471 PAID $1,250.00"
   trouble = Trouble { mishap, bad_mark, misread }
-  outcome = print_through(trouble, machine, band, line, 30)
+  outcome = print_through(trouble, readme_machine(), readme_band(id), line, 30)
   expect outcome.paper == List<Text>.filled(30, line)
   outcome.ready_at(trouble, id)
 }
@@ -121,8 +118,7 @@ test "if the missed mark is in a label, printing resumes at the one after" {
 
 // This is a limit, and README.md warns of it. The label always seems to end two slugs early.
 test "dirt that stays on three marks garbles a line, and nothing warns of it" {
-  machine = Machine { ..machine_with(132, 8), flight_times: List.filled(132, Span(1200us)) }
-  var rig = Rig(machine, band: Band(255, alphabet.repeat(8)))
+  var rig = Rig(readme_machine(), band: readme_band(255))
   while rig.driver.status(rig.printer.now) is not :ready(_) { rig.run(1) }
   for mark in 1..=7 * 384 {
     if mark % 384 is 363 | 364 | 366 { rig.printer.inject(:misread) }
@@ -155,7 +151,7 @@ test "wherever else a label is forged after a bad mark, every line comes out rig
   mishap: Mishap,
   bad_slug: u8,
 ) {
-  band = Band(id, alphabet[..slug_count])
+  band = Band(id, readme_letters[..slug_count])
   bad_mark = 1 + bad_slug % slug_count
 
   // A label that ends at this slug is where it's expected, so no driver could tell it's forged.
@@ -175,7 +171,7 @@ test "a bad mark anywhere, with nothing else wrong, only costs the wait for a wh
   slug_count: ShortLength,
   mishap: Mishap,
 ) {
-  band = Band(id, alphabet[..slug_count])
+  band = Band(id, readme_letters[..slug_count])
   for bad_mark in 1..=slug_count {
     trouble = Trouble { mishap, bad_mark }
     outcome = print_through(trouble, machine_with(4, 4), band, "PAID", 5)

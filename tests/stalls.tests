@@ -3,10 +3,10 @@
 
 import ../band { Band }
 import ../bandprinter { Driver, Missing }
+import ../demo/shop { machine_with, readme_band, readme_letters, readme_machine }
 import ../machine { Mark, Mechanism }
 import ../simulator { Fault, Motion, Printer, SpeedChange }
-import ../src/samples { machine_with }
-import ./desk { Desk, readme_letters, readme_machine }
+import ./desk { Desk }
 import ./rig { Rig }
 
 const line = "CLAIM 4471 PAID $1,250.00"
@@ -16,7 +16,7 @@ type Trouble = clean | missed(Int) | late(Int)
 // `is_stalled` has the driver's answer at each mark that was sensed.
 data Revolution { is_stalled: List<Bool> = [], reports: Size = 0 }
 
-fn ready_rig(band: Band = Band(48, readme_letters)) -> Rig {
+fn ready_rig(band: Band = readme_band()) -> Rig {
   var rig = Rig(readme_machine(), Motion {}, band)
   while rig.driver.status(rig.printer.now) is not :ready(_) { rig.run(1) }
   rig
@@ -106,8 +106,8 @@ test "marks that are missed with no line loaded don't count against the next" {
 test "a line that waits for a band that's never ready isn't stalled" {
   machine = readme_machine()
   var rig = Rig {
-    driver: Driver(machine, [Band(48, readme_letters)]),
-    printer: Printer(machine, Band(7, readme_letters)),
+    driver: Driver(machine, [readme_band()]),
+    printer: Printer(machine, readme_band(7)),
   }
 
   rig.driver.load(line)
@@ -175,7 +175,7 @@ test "an eject waits behind a stalled line, and follows it once it's mended" {
 
 test "a line stays stalled through a change of band, until the new one fires a hammer" {
   machine = readme_machine()
-  bands = [Band(48, readme_letters), Band(49, readme_letters.replace("$", "="))]
+  bands = [readme_band(), Band(49, readme_letters.replace("$", "="))]
   var rig = Rig { driver: Driver(machine, bands), printer: Printer(machine, bands[0]) }
   while rig.driver.status(rig.printer.now) is not :ready(_) { rig.run(1) }
   rig.driver.load(line)
