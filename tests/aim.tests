@@ -47,7 +47,7 @@ fn busy_rig(machine: Machine, motion: Motion) -> Rig { Rig(machine, motion, feed
 
 fn Rig.step_printing(edit self) {
   if not @driver.is_busy { @driver.load(line) }
-  _ = @step()
+  @step()
 }
 
 // Passes on the marks that it takes for every ordered hammer to land, and loads no more lines.
@@ -55,8 +55,6 @@ fn Rig.wind_down(edit self) {
   if @driver.is_busy { _ = @finish() }
   @run(5)
 }
-
-fn Rig.doubtful_strikes(self) -> Int { @driver.doubtful_strikes(@printer.now) }
 
 table Jolt | start: Span | seen_after: Int {
   slower   | 508us       | 1
@@ -86,7 +84,7 @@ test "firing stops as soon as the marks show a jolt, and resumes with a true aim
 
     rig.printer.allows_clipping = false
     rig.step_printing()
-    expect rig.driver.status(rig.printer.now) == :unsteady(1)
+    expect rig.status() == :unsteady(1)
     lines = rig.printer.paper.size
     while rig.printer.paper.size < lines + 2 { rig.step_printing() }
     expect rig.printer.paper.last() == line
@@ -118,7 +116,7 @@ test "however the speed changes, no letter is spoiled without being counted" (mo
   rig.printer.allows_clipping = true
   for _ in 0..first_change + gaps.size {
     rig.step_printing()
-    was_unsteady = was_unsteady or rig.driver.status(rig.printer.now) == :unsteady(1)
+    was_unsteady = was_unsteady or rig.status() == :unsteady(1)
   }
 
   rig.wind_down()
@@ -193,7 +191,7 @@ test "a band that drifts by up to half a microsecond a mark prints without a pau
   for _ in 0..first_change { rig.step_printing() }
   for _ in 0..gaps.size + 100 {
     rig.step_printing()
-    expect rig.driver.status(rig.printer.now) == :ready(1)
+    expect rig.status() == :ready(1)
   }
 
   expect rig.printer.paper.size > 0 and rig.printer.paper.all(printed => printed == line)
@@ -204,12 +202,12 @@ test "the sample machine allows a gap to be 9 microseconds off the recent mean" 
   (step, is_steady) = each((-10us, false), (-9us, true), (9us, true), (10us, false))
   var rig = busy_rig(machine_with(24, 8), motion_with(532us, first_change, [532us + step], 0us))
   for _ in 0..=first_change { rig.step_printing() }
-  expect rig.driver.status(rig.printer.now) == if is_steady { :ready(1) } else { :unsteady(1) }
+  expect rig.status() == if is_steady { :ready(1) } else { :unsteady(1) }
 
   // The longer runs allow the same step.
   for _ in 0..15 {
     rig.step_printing()
-    expect rig.driver.status(rig.printer.now) == if is_steady { :ready(1) } else { :unsteady(1) }
+    expect rig.status() == if is_steady { :ready(1) } else { :unsteady(1) }
   }
 }
 
@@ -218,7 +216,7 @@ test "nothing fires on a band that never settles" {
   gaps = List.filled_by(400, i => if i / period % 2 == 0 { 508us } else { 557us })
   var rig = busy_rig(machine_with(24, 8), motion_with(532us, 0, gaps))
   for _ in 0..gaps.size { rig.step_printing() }
-  expect rig.printer.peak_load == 0 and rig.driver.status(rig.printer.now) == :unsteady(1)
+  expect rig.printer.peak_load == 0 and rig.status() == :unsteady(1)
 }
 
 test "a missed mark doesn't make a band that never settles look steady" {
@@ -252,7 +250,7 @@ test "no run of sensor faults gets a band that never settles called ready" (
       rig.printer.inject(glitch.fault)
       for _ in 0..2 * glitch.marks {
         rig.run(1)
-        expect rig.driver.status(rig.printer.now) is :searching | :unsteady(1)
+        expect rig.status() is :searching | :unsteady(1)
       }
     }
   }
@@ -264,7 +262,7 @@ test "a noisy sensor prints without a pause once the machine declares its jitter
   for _ in 0..first_change { rig.step_printing() }
   for _ in 0..300 {
     rig.step_printing()
-    expect rig.driver.status(rig.printer.now) == :ready(1)
+    expect rig.status() == :ready(1)
   }
 
   expect rig.printer.paper.size > 0 and rig.printer.paper.all(printed => printed == line)
@@ -281,7 +279,7 @@ test "a change of speed isn't taken for jitter, gap after gap" {
     // At the next mark the band is 50 microseconds behind, and jitter can only explain 24.
     rig.printer.allows_clipping = false
     rig.step_printing()
-    expect rig.driver.status(rig.printer.now) == :unsteady(1)
+    expect rig.status() == :unsteady(1)
   }
 }
 
@@ -312,5 +310,5 @@ test "nothing fires if a flight is too long for the sensor to aim" {
   machine = Machine { ..machine_with(24, 8), flight_times: List.filled(24, Span(1s)) }
   var rig = busy_rig(machine, Motion { flutter: 0.0 })
   for _ in 0..3000 { rig.step_printing() }
-  expect rig.printer.peak_load == 0 and rig.driver.status(rig.printer.now) == :unsteady(1)
+  expect rig.printer.peak_load == 0 and rig.status() == :unsteady(1)
 }

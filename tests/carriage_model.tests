@@ -1,12 +1,13 @@
 // Runs the driver beside a plain model of forms, jobs and ejects, which moves the paper a line at a
 // time and obeys each call as soon as it's accepted. Calls come at any moment, and among faults.
 
+import ../band { Band }
 import ../bandprinter { LoadError }
 import ../demo/shop { machine_with }
 import ../form { Form, Movement, Stop }
 import ../machine { Machine, Span }
 import ../simulator { Fault, Motion }
-import ./desk { Desk }
+import ./rig { Rig }
 
 const columns = 3
 
@@ -25,11 +26,9 @@ data Model {
   feeds_at_eject: Size = 0,
 }
 
-fn Model.is_printing(self, desk: Desk) -> Bool {
-  desk.reports.size < @printed.size - Int(@is_in_job)
-}
+fn Model.is_printing(self, rig: Rig) -> Bool { rig.reports.size < @printed.size - Int(@is_in_job) }
 
-fn Model.is_ejecting(self, desk: Desk) -> Bool { desk.orders.feeds.size < @feeds_at_eject }
+fn Model.is_ejecting(self, rig: Rig) -> Bool { rig.orders.feeds.size < @feeds_at_eject }
 
 // Returns why a line would be refused, by a printer that's free to take one.
 fn Model.objection(self, text: Str, movement: Movement) -> LoadError? {
@@ -123,12 +122,12 @@ fn refusal(call: fn() fails LoadError) -> LoadError? {
 }
 
 // Makes a call on both the driver and the model, and expects the same answer.
-fn make(call: Call, edit desk: Desk, edit model: Model) {
-  is_ejecting = model.is_ejecting(desk)
-  is_busy = model.is_printing(desk) or is_ejecting
+fn make(call: Call, edit rig: Rig, edit model: Model) {
+  is_ejecting = model.is_ejecting(rig)
+  is_busy = model.is_printing(rig) or is_ejecting
   busy: LoadError? = if is_busy { :busy } else { none }
   in_use: LoadError? = if model.is_in_job { :job_open } else { busy }
-  edit driver = desk.rig.driver
+  edit driver = rig.driver
   expect driver.is_busy == is_busy
 
   match call {
@@ -168,10 +167,10 @@ fn make(call: Call, edit desk: Desk, edit model: Model) {
 }
 
 // Passes on one mark, and expects it to order an eject that has nothing to wait for.
-fn step(edit desk: Desk, model: Model) {
-  was_printing = model.is_printing(desk)
-  desk.step()
-  expect not model.is_ejecting(desk) or was_printing or desk.awaits_label
+fn step(edit rig: Rig, model: Model) {
+  was_printing = model.is_printing(rig)
+  rig.step()
+  expect not model.is_ejecting(rig) or was_printing or rig.awaits_label
 }
 
 test "any run of lines, jobs, forms, ejects and faults comes out as the plain model says" (
@@ -183,23 +182,24 @@ test "any run of lines, jobs, forms, ejects and faults comes out as the plain mo
   seed: Int,
 ) {
   machine = Machine { ..machine_with(columns, limit), rebound_time: Span(rebound * 1us) }
-  var desk = Desk(machine, Motion { seed }, "ABCDE".repeat(5)), model = Model {}
-  make(:set_form(length, holes), edit desk, edit model)
+  var rig = Rig(machine, Motion { seed }, Band(48, "ABCDE".repeat(5))), model = Model {}
+  rig.printer.allows_overprinting = true
+  make(:set_form(length, holes), edit rig, edit model)
   for turn in turns {
-    make(turn.call, edit desk, edit model)
-    desk.rig.printer.latency = Int(turn.latency) * 1us
-    for _ in 0..turn.marks { step(edit desk, model) }
-    desk.rig.printer.latency = 0s
-    if turn.fault is some(fault) { desk.rig.printer.inject(fault) }
-    if not turn.is_hasty { desk.wait() }
+    make(turn.call, edit rig, edit model)
+    rig.printer.latency = Int(turn.latency) * 1us
+    for _ in 0..turn.marks { step(edit rig, model) }
+    rig.printer.latency = 0s
+    if turn.fault is some(fault) { rig.printer.inject(fault) }
+    if not turn.is_hasty { rig.wait() }
   }
 
-  desk.wait()
-  make(:end_job, edit desk, edit model)
-  desk.wait()
+  rig.wait()
+  make(:end_job, edit rig, edit model)
+  rig.wait()
 
-  expect desk.feeds() == model.feeds
-  expect desk.reports.map(report => ("{report.place}", report.unknown_control))
+  expect rig.feeds() == model.feeds
+  expect rig.reports.map(report => ("{report.place}", report.unknown_control))
     == model.printed.map(line => (line.place, line.unknown_control))
   for row in 0..=model.feeds.sum() {
     for column in 0..columns {
@@ -209,7 +209,7 @@ test "any run of lines, jobs, forms, ejects and faults comes out as the plain mo
         if line.row == row and letter != ' ' { letters.push_char(Char(letter)) }
       }
 
-      expect desk.rig.printer.letters_at(row, column) == letters
+      expect rig.printer.letters_at(row, column) == letters
     }
   }
 }

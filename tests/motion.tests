@@ -5,7 +5,7 @@ import ../demo/shop { readme_band, readme_letters, readme_machine }
 import ../machine { Span }
 import ../simulator { Flutter, Motion, PartOfSlug, Printer, SpeedChange }
 import ../src/spinning_band { SpinningBand }
-import ./desk { Desk }
+import ./rig { Rig }
 
 type Micros = Int where 1 <= it <= 1_000_000
 type Sixteenths = Int where 0 <= it <= 800
@@ -40,10 +40,10 @@ test "a band that starts slowly flutters by 1% once it's up to speed, and prints
   motion = Motion { gap: start, changes: [SpeedChange { mark: 10, gap: 532us }] }
   expect gaps(motion, 1100)[100..].all(gap => 524us <= gap <= 540us)
 
-  var desk = Desk(motion: motion)
-  desk.print_plain("CLAIM 4471 PAID")
-  expect desk.rig.printer.paper == ["CLAIM 4471 PAID"]
-  expect desk.rig.printer.paper_rests_at <= time_limit
+  var rig = Rig.from_readme(motion: motion)
+  rig.print("CLAIM 4471 PAID")
+  expect rig.printer.paper == ["CLAIM 4471 PAID"]
+  expect rig.printer.paper_rests_at <= time_limit
 }
 
 test "a band that slows down flutters by 1% of its new speed" {

@@ -3,8 +3,7 @@ import ../band { Band }
 import ../bandprinter { Driver, DuplicateBand, Missing }
 import ../demo/shop { machine_with }
 import ../machine { Machine, Pitch, PowerLimit, Span }
-import ../simulator { Motion, Printer }
-import ./desk { Desk }
+import ../simulator { Motion }
 import ./rig { Rig, letters }
 
 type Letter = Char where it is 'A'..='F' | 'Z' | '£' | '€' | ' '
@@ -18,9 +17,9 @@ type AnyGap = Int where 500 <= it <= 4000
 
 test "a line is printed, and what the band lacks is reported" {
   var rig = Rig(machine_with(24, 3))
-  report = rig.print("ZONE 7\t£1,200.50 é")
+  rig.print("ZONE 7\t£1,200.50 é")
   expect rig.printer.paper == [" ONE 7 £1,200.50"]
-  expect report.missing == [
+  expect rig.reports[0].missing == [
     Missing { column: 0, letter: 'Z' },
     Missing { column: 6, letter: '\t' },
     Missing { column: 17, letter: 'é' },
@@ -28,19 +27,19 @@ test "a line is printed, and what the band lacks is reported" {
 }
 
 test "a combining accent and a no-break space each take a column, and are reported" {
-  var desk = Desk()
-  desk.print_plain("E\u{301}TAT\u{a0}")
-  expect desk.rig.printer.paper == ["E TAT"]
-  expect desk.reports[0].missing
+  var rig = Rig.from_readme()
+  rig.print("E\u{301}TAT\u{a0}")
+  expect rig.printer.paper == ["E TAT"]
+  expect rig.reports[0].missing
     == [Missing { column: 1, letter: '\u{301}' }, Missing { column: 5, letter: '\u{a0}' }]
 }
 
 test "whitespace at a line's end doesn't count toward its length, but a no-break space does" {
   full = "A".repeat(132)
-  var desk = Desk()
-  expect desk.rig.driver.load(full + "\u{a0}") fails :too_long
-  desk.print_plain(full + " \t\u{c}\r\n")
-  expect desk.rig.printer.paper == [full] and desk.reports[0].missing.is_empty()
+  var rig = Rig.from_readme()
+  expect rig.driver.load(full + "\u{a0}") fails :too_long
+  rig.print(full + " \t\u{c}\r\n")
+  expect rig.printer.paper == [full] and rig.reports[0].missing.is_empty()
 }
 
 test "any page comes out right, on any machine and at any speed" (
@@ -61,13 +60,14 @@ test "any page comes out right, on any machine and at any speed" (
       if letter is 'Z' | '€' { missing.push(Missing { column, letter }) }
     }
 
-    expect rig.print(text).missing == missing
+    rig.print(text)
+    expect rig.reports[row].missing == missing
     expect rig.printer.paper.size == row + 1 and rig.printer.paper[row] == expected.trim_end()
   }
 
   expect rig.printer.peak_load <= limit
   expect rig.printer.worst_feed_delay == 0s
-  expect rig.driver.doubtful_strikes(rig.printer.now) == 0
+  expect rig.doubtful_strikes() == 0
 }
 
 test "a line comes out right with each limit at either end" {
@@ -91,9 +91,10 @@ test "a line comes out right with each limit at either end" {
   motion = Motion { gap, flutter: 0.0, jitter: 0us }
   var rig = Rig(machine, motion, Band(255, "A".repeat(20) + "B"), feed_time: pause)
   lines: List<Text> = ["BBBBBB", "AAAAAA", "", "AB BAB"]
-  for line in lines { expect rig.print(line).missing.is_empty() }
+  for line in lines { rig.print(line) }
+  expect rig.reports.all(report => report.missing.is_empty())
   expect rig.printer.paper == lines and rig.printer.worst_feed_delay == 0s
-  expect rig.driver.late_orders() == 0 and rig.driver.doubtful_strikes(rig.printer.now) == 0
+  expect rig.driver.late_orders() == 0 and rig.doubtful_strikes() == 0
 }
 
 test "a line that lines up with the band all at once is held to the power limit" {
@@ -101,16 +102,16 @@ test "a line that lines up with the band all at once is held to the power limit"
   machine = Machine { ..machine_with(40, limit), slug_pitch: 1, column_pitch: 1 }
   line = "ETAOINSHRDLU£0123456789ETAOIN.,BCFGJKMPQ"
   var rig = Rig(machine)
-  _ = rig.print(line)
+  rig.print(line)
   expect rig.printer.paper == [line] and rig.printer.peak_load == limit
 }
 
 test "with power to spare, a line takes at most one revolution" (line: Line, seed: Int) {
   var rig = Rig(machine_with(24, 24), Motion { flutter: 0.0, seed }), text = ""
   for letter in line { text.push_char(letter) }
-  _ = rig.print("A")
+  rig.print("A")
   start = rig.printer.paper_rests_at
-  _ = rig.print(text)
+  rig.print(text)
 
   // Besides the revolution, there's one flight, a rebound, a feed and two steps of rounding.
   revolution = 532us * letters.char_count()
@@ -133,12 +134,12 @@ fn expect_one_revolution(flight: Span, slug_pitch: Pitch, gap: Span, jitter: Spa
 
   band = Band(1, "ABCDEFGHIJKLMNOPQRSTUVWXYZ")
   var rig = Rig(machine, Motion { gap, flutter: 0.0, jitter, seed }, band), rng = random.new(seed)
-  _ = rig.print("A")
+  rig.print("A")
   for _ in 0..20 {
     var line = ""
     for _ in 0..132 { line.push_char(band.letters[rng.below(band.slug_count)]) }
     start = rig.printer.paper_rests_at
-    _ = rig.print(line)
+    rig.print(line)
     expect rig.printer.paper.last() == line
 
     // Besides the revolution, there's a rebound, a feed, and two flights and two gaps to get going.
@@ -171,9 +172,9 @@ test "with power to spare, a full line takes one revolution on any machine" (
 
 test "blank lines are fed back to back" {
   var rig = Rig(machine_with(4, 1))
-  _ = rig.print("A")
+  rig.print("A")
   start = rig.printer.paper_rests_at
-  for line in ["", "   ", "Z"] { _ = rig.print(line) }
+  for line in ["", "   ", "Z"] { rig.print(line) }
   expect rig.printer.paper == ["A", "", "", ""]
   expect rig.printer.paper_rests_at - start == 3 * 14ms
 }
@@ -191,22 +192,21 @@ test "the installed band is picked out from the others" {
   machine = machine_with(4, 1)
   bands = [Band(0, letters), Band(9, "ZYXWVUTSRQPONMLKJIHGFEDCBA"), Band(255, "AB".repeat(11))]
   (installed, expected) = each((0, "AB C"), (1, "ABZC"), (2, "AB"))
-  var rig = Rig { driver: Driver(machine, bands), printer: Printer(machine, bands[installed]) }
+  var rig = Rig.with_bands(machine, bands, bands[installed])
   expect rig.driver.status(0s) == :searching
-  _ = rig.print("ABZC")
+  rig.print("ABZC")
   expect rig.printer.paper == [expected]
-  expect rig.driver.status(rig.printer.now) == :ready(bands[installed].id)
+  expect rig.status() == :ready(bands[installed].id)
 }
 
 test "nothing is printed with a band that the driver doesn't know" {
   machine = machine_with(4, 1)
   (band, is_listed) = each((Band(2, letters), false), (Band(1, letters + "Z"), true))
-  var rig = Rig { driver: Driver(machine, [Band(1, letters)]), printer: Printer(machine, band) }
+  var rig = Rig.with_bands(machine, [Band(1, letters)], band)
   rig.driver.load("ABC")
   rig.run(500)
   expect rig.printer.peak_load == 0
-  expect rig.driver.status(rig.printer.now)
-    == if is_listed { :wrong_length(1) } else { :unknown_band(2) }
+  expect rig.status() == if is_listed { :wrong_length(1) } else { :unknown_band(2) }
 }
 
 test "two bands can't share an id" {

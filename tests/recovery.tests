@@ -26,7 +26,7 @@ const even_motion = Motion { flutter: 0.0, jitter: 0us }
 // Returns a rig whose band has just been identified, one revolution before mark 0.
 fn identified_rig(machine: Machine, band: Band, trouble: Trouble) -> Rig {
   var rig = Rig(machine, even_motion, band), marks = 0
-  while rig.driver.status(rig.printer.now) == :searching {
+  while rig.status() == :searching {
     rig.run(1)
     marks += 1
   }
@@ -58,15 +58,18 @@ fn print_through(
 
     if trouble.misread.has(mark) { rig.printer.inject(:misread) }
     if not rig.driver.is_busy { rig.driver.load(line) }
-    if rig.step() is some(report) { expect report.missing.is_empty() }
+    rig.step()
     if mark == trouble.bad_mark and trouble.mishap == :doubled {
       rig.printer.inject(:doubled)
       rig.run(1)
     }
 
-    status = rig.driver.status(rig.printer.now)
+    status = rig.status()
     if status != (statuses.last()?.1 else :ready(band.id)) { statuses.push((mark, status)) }
-    if rig.printer.paper.size == copies { return Outcome { paper: rig.printer.paper, statuses } }
+    if rig.printer.paper.size == copies {
+      expect rig.reports.all(report => report.missing.is_empty())
+      return Outcome { paper: rig.printer.paper, statuses }
+    }
   }
 
   panic("the lines were never finished")
@@ -119,18 +122,18 @@ test "if the missed mark is in a label, printing resumes at the one after" {
 // This is a limit, and README.md warns of it. The label always seems to end two slugs early.
 test "dirt that stays on three marks garbles a line, and nothing warns of it" {
   var rig = Rig(readme_machine(), band: readme_band(255))
-  while rig.driver.status(rig.printer.now) is not :ready(_) { rig.run(1) }
+  rig.wait_until_ready()
   for mark in 1..=7 * 384 {
     if mark % 384 is 363 | 364 | 366 { rig.printer.inject(:misread) }
-    if rig.step() is some(report) { expect report.missing.is_empty() }
+    rig.step()
     if mark == 5 * 384 { rig.driver.load("CLAIM 4471 PAID $1,250.00") }
     if mark >= 5 * 384 {
-      expect rig.driver.status(rig.printer.now) == :ready(255) and not rig.driver.is_stalled()
+      expect rig.status() == :ready(255) and not rig.driver.is_stalled()
     }
   }
 
-  expect rig.printer.paper == ["AJ'GK 225Z N'GB -Z903Y8YY"]
-  expect rig.driver.doubtful_strikes(rig.printer.now) == 0
+  expect rig.printer.paper == ["AJ'GK 225Z N'GB -Z903Y8YY"] and rig.reports[0].missing.is_empty()
+  expect rig.doubtful_strikes() == 0
 }
 
 // The marks that have to be misread for the band's label to seem to end at mark `end`.

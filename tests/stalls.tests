@@ -5,8 +5,7 @@ import ../band { Band }
 import ../bandprinter { Driver, Missing }
 import ../demo/shop { machine_with, readme_band, readme_letters, readme_machine }
 import ../machine { Mark, Mechanism }
-import ../simulator { Fault, Motion, Printer, SpeedChange }
-import ./desk { Desk }
+import ../simulator { Fault, Motion, SpeedChange }
 import ./rig { Rig }
 
 const line = "CLAIM 4471 PAID $1,250.00"
@@ -18,7 +17,7 @@ data Revolution { is_stalled: List<Bool> = [], reports: Size = 0 }
 
 fn ready_rig(band: Band = readme_band()) -> Rig {
   var rig = Rig(readme_machine(), Motion {}, band)
-  while rig.driver.status(rig.printer.now) is not :ready(_) { rig.run(1) }
+  rig.wait_until_ready()
   rig
 }
 
@@ -62,7 +61,7 @@ test "a mark that's missed in every revolution stalls a line in the third, until
     expect not revolve(edit rig, :missed(10)).is_stalled.has(false)
   }
 
-  expect rig.driver.is_busy and rig.driver.status(rig.printer.now) == :ready(48)
+  expect rig.driver.is_busy and rig.status() == :ready(48)
 
   expect revolve(edit rig, :clean).reports == 1
   expect rig.printer.paper == [line] and not rig.driver.is_stalled()
@@ -105,14 +104,11 @@ test "marks that are missed with no line loaded don't count against the next" {
 
 test "a line that waits for a band that's never ready isn't stalled" {
   machine = readme_machine()
-  var rig = Rig {
-    driver: Driver(machine, [readme_band()]),
-    printer: Printer(machine, readme_band(7)),
-  }
+  var rig = Rig.with_bands(machine, [readme_band()], readme_band(7))
 
   rig.driver.load(line)
   for _ in 0..100 { expect not revolve(edit rig, :clean).is_stalled.has(true) }
-  expect rig.driver.is_busy and rig.driver.status(rig.printer.now) == :unknown_band(7)
+  expect rig.driver.is_busy and rig.status() == :unknown_band(7)
 }
 
 test "an order that's too late doesn't end a stall, and one that fires does" {
@@ -166,29 +162,28 @@ test "an eject waits behind a stalled line, and follows it once it's mended" {
 
   expect rig.printer.paper.is_empty()
 
-  var desk = Desk { machine: readme_machine(), rig }
-  desk.wait()
-  expect desk.feeds() == [1, 65] and desk.rig.printer.paper == [line] + List<Text>.filled(65, "")
-  desk.print_plain("B")
-  expect desk.places() == "1:1 2:1" and desk.reports[0].missing.is_empty()
+  rig.wait()
+  expect rig.feeds() == [1, 65] and rig.printer.paper == [line] + List<Text>.filled(65, "")
+  rig.print("B")
+  expect rig.places() == "1:1 2:1" and rig.reports[0].missing.is_empty()
 }
 
 test "a line stays stalled through a change of band, until the new one fires a hammer" {
   machine = readme_machine()
   bands = [readme_band(), Band(49, readme_letters.replace("$", "="))]
-  var rig = Rig { driver: Driver(machine, bands), printer: Printer(machine, bands[0]) }
-  while rig.driver.status(rig.printer.now) is not :ready(_) { rig.run(1) }
+  var rig = Rig.with_bands(machine, bands, bands[0])
+  rig.wait_until_ready()
   rig.driver.load(line)
   for _ in 0..5 { _ = revolve(edit rig, :missed(10)) }
 
   rig.printer.change_band(bands[1])
   rig.run(1)
-  while rig.driver.status(rig.printer.now) == :searching {
+  while rig.status() == :searching {
     expect rig.driver.is_stalled()
     rig.run(1)
   }
 
-  expect rig.driver.status(rig.printer.now) == :ready(49) and rig.driver.is_stalled()
+  expect rig.status() == :ready(49) and rig.driver.is_stalled()
   expect rig.finish().missing == [Missing { column: 16, letter: '$' }]
   expect rig.printer.paper == ["CLAIM 4471 PAID  1,250.00"] and not rig.driver.is_stalled()
   rig.run(384)
@@ -224,23 +219,21 @@ fn Watch.make(edit self, call: Call, edit driver: Driver) {
   @has_record = call is :add_record(_)
 }
 
-fn Watch.step(edit self, edit desk: Desk) {
-  (was_ready, firings, reports) = (is_ready(desk), desk.orders.firings.size, desk.reports.size)
-  desk.step()
+fn Watch.step(edit self, edit rig: Rig) {
+  (was_ready, firings, reports) = (rig.is_ready(), rig.orders.firings.size, rig.reports.size)
+  rig.step()
   if edit @events is some(events) {
-    if was_ready and not is_ready(desk) { events.push(:broken_off) }
-    if desk.orders.firings.size > firings { events.push(:fired) }
+    if was_ready and not rig.is_ready() { events.push(:broken_off) }
+    if rig.orders.firings.size > firings { events.push(:fired) }
   }
 
-  if desk.reports.size > reports { @events = none }
-  expect desk.rig.driver.is_stalled() == @shows_stall()
+  if rig.reports.size > reports { @events = none }
+  expect rig.driver.is_stalled() == @shows_stall()
 }
 
 fn Watch.shows_stall(self) -> Bool {
   @events is some(events) and events.last_items(3) == [:broken_off, :broken_off, :broken_off]
 }
-
-fn is_ready(desk: Desk) -> Bool { desk.rig.driver.status(desk.rig.printer.now) is :ready(_) }
 
 test "among any calls, faults and jolts, a line is stalled just when its history says so" (
   turns: Turns,
@@ -252,17 +245,18 @@ test "among any calls, faults and jolts, a line is stalled just when its history
     gap: if i % 2 == 0 { 520us } else { 545us },
   })
 
-  var desk = Desk(machine_with(3, 1), Motion { changes, seed }, "AAAAABBBBBCCCCCDDDDDEEEEE")
+  var rig = Rig(machine_with(3, 1), Motion { changes, seed }, Band(48, "AAAAABBBBBCCCCCDDDDDEEEEE"))
   var watch = Watch {}
-  desk.rig.printer.allows_clipping = true
+  rig.printer.allows_clipping = true
+  rig.printer.allows_overprinting = true
   for turn in turns {
-    if turn.call is some(call) { watch.make(call, edit desk.rig.driver) }
-    expect desk.rig.driver.is_stalled() == watch.shows_stall()
+    if turn.call is some(call) { watch.make(call, edit rig.driver) }
+    expect rig.driver.is_stalled() == watch.shows_stall()
 
-    desk.rig.printer.latency = if turn.is_slow { 1ms } else { 0s }
-    while not is_ready(desk) { watch.step(edit desk) }
-    for _ in 0..turn.marks { watch.step(edit desk) }
-    if turn.fault is some(fault) { desk.rig.printer.inject(fault) }
-    watch.step(edit desk)
+    rig.printer.latency = if turn.is_slow { 1ms } else { 0s }
+    while not rig.is_ready() { watch.step(edit rig) }
+    for _ in 0..turn.marks { watch.step(edit rig) }
+    if turn.fault is some(fault) { rig.printer.inject(fault) }
+    watch.step(edit rig)
   }
 }
