@@ -2,7 +2,7 @@
 
 import ./history { has_gaps, has_label, has_no_label, has_no_stop }
 import ./label
-import ./phase { BadMark, Identity, Phase }
+import ./phase { BadMark, Phase }
 import ./speed { Speed, speed_gaps }
 import ../machine { Machine, Mark, Span, Timestamp }
 

@@ -2,7 +2,7 @@
 
 import ../bandprinter { Driver }
 import ../demo/shop
-import ../machine { Machine, Mechanism, Span }
+import ../machine { Mechanism }
 import ../simulator { Motion, PartOfSlug, Printer, SpeedChange }
 
 const line = "CLAIM 4471 PAID ".repeat(8).trim_end()

@@ -1,6 +1,5 @@
 // The simulated band's speed, as its marks show it.
 
-import ../band { Band }
 import ../demo/shop { readme_band, readme_letters, readme_machine }
 import ../machine { Span }
 import ../simulator { Flutter, Motion, PartOfSlug, Printer, SpeedChange }

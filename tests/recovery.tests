@@ -5,16 +5,27 @@
 import ../band { Band }
 import ../bandprinter { Status }
 import ../demo/shop { machine_with, readme_band, readme_letters, readme_machine }
-import ../machine { Machine, Span }
+import ../machine { Machine }
 import ../simulator { Motion, SpeedChange }
 import ../src/label
 import ../src/spinning_band { timing_track }
 import ./rig { Rig }
+import ./schedule { Schedule }
 
 // A slow mark takes 565 microseconds to arrive, so it's late though none was lost.
 type Mishap = missed | doubled | slow
 
 data Trouble { mishap: Mishap, bad_mark: Size, misread: List<Int> = [] }
+
+// It starts a revolution before mark 0. A slow mark is up to the band's motion.
+fn Trouble.schedule(self, band: Band) -> Schedule {
+  Schedule {
+    missed: if @mishap == :missed { @bad_mark } else { none },
+    doubled: if @mishap == :doubled { @bad_mark } else { none },
+    misread: @misread,
+    latest: -band.slug_count,
+  }
+}
 
 // `statuses` has each mark at which the status changed, and what it changed to.
 data Outcome { paper: List<Text>, statuses: List<(Int, Status)> }
@@ -25,19 +36,15 @@ const even_motion = Motion { flutter: 0.0, jitter: 0us }
 
 // Returns a rig whose band has just been identified, one revolution before mark 0.
 fn identified_rig(machine: Machine, band: Band, trouble: Trouble) -> Rig {
-  var rig = Rig(machine, even_motion, band), marks = 0
-  while rig.status() == :searching {
-    rig.run(1)
-    marks += 1
-  }
-
+  var rig = Rig(machine, even_motion, band), counted = Schedule {}
+  while rig.status() == :searching { rig.step_by(edit counted) }
   if trouble.mishap != :slow { return rig }
 
   // A band's changes of speed are fixed at the start, so this takes a second run.
-  mark = marks + band.slug_count + trouble.bad_mark
+  mark = counted.latest + band.slug_count + trouble.bad_mark
   changes = [SpeedChange { mark: mark - 1, gap: 565us }, SpeedChange { mark, gap: 532us }]
   rig = Rig(machine, Motion { ..even_motion, changes }, band)
-  rig.run(marks)
+  rig.run(counted.latest)
   rig
 }
 
@@ -49,30 +56,20 @@ fn print_through(
   line: Str,
   copies: Size,
 ) -> Outcome {
-  var rig = identified_rig(machine, band, trouble), statuses = List<(Int, Status)>()
-  for mark in 1 - band.slug_count..100_000 {
-    if mark == trouble.bad_mark and trouble.mishap == :missed {
-      rig.printer.inject(:missed)
-      continue
-    }
-
-    if trouble.misread.has(mark) { rig.printer.inject(:misread) }
+  var rig = identified_rig(machine, band, trouble), schedule = trouble.schedule(band)
+  var statuses = List<(Int, Status)>()
+  while rig.reports.size < copies {
+    expect schedule.latest < 100_000
     if not rig.driver.is_busy { rig.driver.load(line) }
-    rig.step()
-    if mark == trouble.bad_mark and trouble.mishap == :doubled {
-      rig.printer.inject(:doubled)
-      rig.run(1)
-    }
-
+    rig.step_by(edit schedule)
     status = rig.status()
-    if status != (statuses.last()?.1 else :ready(band.id)) { statuses.push((mark, status)) }
-    if rig.printer.paper.size == copies {
-      expect rig.reports.all(report => report.missing.is_empty())
-      return Outcome { paper: rig.printer.paper, statuses }
+    if status != (statuses.last()?.1 else :ready(band.id)) {
+      statuses.push((schedule.latest, status))
     }
   }
 
-  panic("the lines were never finished")
+  expect rig.reports.all(report => report.missing.is_empty())
+  Outcome { paper: rig.printer.paper, statuses }
 }
 
 // Returns the mark at which the band was ready again. The status has to have been `searching` from
@@ -123,12 +120,14 @@ test "if the missed mark is in a label, printing resumes at the one after" {
 test "dirt that stays on three marks garbles a line, and nothing warns of it" {
   var rig = Rig(readme_machine(), band: readme_band(255))
   rig.wait_until_ready()
-  for mark in 1..=7 * 384 {
-    if mark % 384 is 363 | 364 | 366 { rig.printer.inject(:misread) }
-    rig.step()
-    if mark == 5 * 384 { rig.driver.load("CLAIM 4471 PAID $1,250.00") }
-    if mark >= 5 * 384 {
-      expect rig.status() == :ready(255) and not rig.driver.is_stalled()
+  for revolution in 1..=7 {
+    if revolution == 6 { rig.driver.load("CLAIM 4471 PAID $1,250.00") }
+    var dirt = Schedule { misread: [363, 364, 366] }
+    while dirt.latest < 384 {
+      rig.step_by(edit dirt)
+      if revolution >= 6 {
+        expect rig.status() == :ready(255) and not rig.driver.is_stalled()
+      }
     }
   }
 

@@ -5,8 +5,9 @@ import ../band { Band }
 import ../bandprinter { Driver, Report, Status }
 import ../demo/shop { readme_band, readme_machine }
 import ../form { Form, Movement }
-import ../machine { Column, LineCount, Machine, Mechanism, Span, Timestamp }
+import ../machine { Column, LineCount, Machine, Mark, Mechanism, Span, Timestamp }
 import ../simulator { Motion, Printer }
+import ./schedule { Schedule }
 
 // A short band keeps the tests quick. It has no Z.
 pub const letters = "ETAOINSHRDLU£0123456789ETAOIN.,BCFGJKMPQVWXY-"
@@ -76,11 +77,15 @@ pub fn Rig.on_form(form: Form) -> Rig {
   rig
 }
 
-// Passes one mark from the printer to the driver. It expects no feed to be ordered while a label
-// is awaited, and none but an eject's unless the band is ready.
-pub fn Rig.step(edit self) {
+// Passes the printer's next mark to the driver.
+pub fn Rig.step(edit self) { @pass(@printer.next_mark()) }
+
+pub fn Rig.step_by(edit self, edit schedule: Schedule) { @pass(schedule.next_mark(edit @printer)) }
+
+// Expects no feed to be ordered while a label is awaited, and none but an eject's unless the band
+// is ready.
+fn Rig.pass(edit self, mark: Mark) {
   feeds = @orders.feeds.size
-  mark = @printer.next_mark()
   done = with Mechanism = edit @printer {
     with Mechanism = edit @orders { @driver.on_mark(mark) }
   }

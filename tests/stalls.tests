@@ -4,16 +4,15 @@
 import ../band { Band }
 import ../bandprinter { Driver, Missing }
 import ../demo/shop { machine_with, readme_band, readme_letters, readme_machine }
-import ../machine { Mark, Mechanism }
 import ../simulator { Fault, Motion, SpeedChange }
 import ./rig { Rig }
+import ./schedule { Schedule }
 
 const line = "CLAIM 4471 PAID $1,250.00"
 
-type Trouble = clean | missed(Int) | late(Int)
+const clean = Schedule {}
 
-// `is_stalled` has the driver's answer at each mark that was sensed.
-data Revolution { is_stalled: List<Bool> = [], reports: Size = 0 }
+fn missed(slug: Int) -> Schedule { Schedule { missed: slug } }
 
 fn ready_rig(band: Band = readme_band()) -> Rig {
   var rig = Rig(readme_machine(), Motion {}, band)
@@ -22,48 +21,38 @@ fn ready_rig(band: Band = readme_band()) -> Rig {
 }
 
 // Runs from one mark of slug 0 to the next, and loads each of `lines` once the printer is free.
+// Returns whether the line was stalled, at each mark that was sensed.
 fn revolve(
   edit rig: Rig,
-  trouble: Trouble,
+  take schedule: Schedule,
   slug_count: Size = 384,
   lines: [Text] = [],
-) -> Revolution {
-  var revolution = Revolution {}
-  for slug in 1..=slug_count {
-    if trouble == :missed(slug) {
-      rig.printer.inject(:missed)
-      continue
-    }
-
-    if not rig.driver.is_busy and lines.get(rig.printer.paper.size) is some(next) {
+) -> List<Bool> {
+  var is_stalled = List<Bool>()
+  while schedule.latest < slug_count {
+    if not rig.driver.is_busy and lines.get(rig.reports.size) is some(next) {
       rig.driver.load(next)
     }
 
-    mark = rig.printer.next_mark()
-    at = if trouble == :late(slug) { mark.at + 20us } else { mark.at }
-    done = with Mechanism = edit rig.printer { rig.driver.on_mark(Mark { ..mark, at }) }
-    revolution.reports += Int(done is not none)
-    revolution.is_stalled.push(rig.driver.is_stalled())
+    rig.step_by(edit schedule)
+    is_stalled.push(rig.driver.is_stalled())
   }
 
-  revolution
+  is_stalled
 }
 
 test "a mark that's missed in every revolution stalls a line in the third, until it's mended" {
   var rig = ready_rig()
   rig.driver.load(line)
-  for _ in 1..=2 {
-    expect not revolve(edit rig, :missed(10)).is_stalled.has(true)
-  }
+  for _ in 1..=2 { expect not revolve(edit rig, missed(10)).has(true) }
 
-  expect revolve(edit rig, :missed(10)).is_stalled == List.filled_by(383, mark => mark >= 9)
-  for _ in 4..=100 {
-    expect not revolve(edit rig, :missed(10)).is_stalled.has(false)
-  }
+  expect revolve(edit rig, missed(10)) == List.filled_by(383, mark => mark >= 9)
+  for _ in 4..=100 { expect not revolve(edit rig, missed(10)).has(false) }
 
   expect rig.driver.is_busy and rig.status() == :ready(48)
 
-  expect revolve(edit rig, :clean).reports == 1
+  _ = revolve(edit rig, clean)
+  expect rig.reports.size == 1
   expect rig.printer.paper == [line] and not rig.driver.is_stalled()
 }
 
@@ -71,13 +60,15 @@ test "a mark that's slightly out of place in every revolution stalls a line, unt
   var letters = ""
   for code in u8('!')..=u8('~') { letters.push(code) }
   var rig = ready_rig(Band(96, letters + "£¢"))
+  displaced = Schedule { displaced: 1 }
   rig.driver.load("CLAIM 4471: PAID")
-  for _ in 1..=4 { _ = revolve(edit rig, :late(1), 96) }
+  for _ in 1..=4 { _ = revolve(edit rig, displaced, 96) }
   expect rig.driver.is_stalled()
-  for _ in 5..=100 { _ = revolve(edit rig, :late(1), 96) }
+  for _ in 5..=100 { _ = revolve(edit rig, displaced, 96) }
   expect rig.driver.is_stalled() and rig.driver.is_busy
 
-  expect revolve(edit rig, :clean, 96).reports == 1
+  _ = revolve(edit rig, clean, 96)
+  expect rig.reports.size == 1
   expect rig.printer.paper == ["CLAIM 4471: PAID"] and not rig.driver.is_stalled()
 }
 
@@ -85,7 +76,7 @@ test "lines that get on between one missed mark and the next are never stalled" 
   lines = List<Text>.filled(30, line)
   var rig = ready_rig()
   for _ in 0..30 {
-    expect not revolve(edit rig, :missed(200), lines: lines).is_stalled.has(true)
+    expect not revolve(edit rig, missed(200), lines: lines).has(true)
   }
 
   expect rig.printer.paper == lines
@@ -93,12 +84,10 @@ test "lines that get on between one missed mark and the next are never stalled" 
 
 test "marks that are missed with no line loaded don't count against the next" {
   var rig = ready_rig()
-  for _ in 0..5 {
-    expect not revolve(edit rig, :missed(10)).is_stalled.has(true)
-  }
+  for _ in 0..5 { expect not revolve(edit rig, missed(10)).has(true) }
 
-  for _ in 0..5 { expect not revolve(edit rig, :clean).is_stalled.has(true) }
-  expect not revolve(edit rig, :clean, lines: [line]).is_stalled.has(true)
+  for _ in 0..5 { expect not revolve(edit rig, clean).has(true) }
+  expect not revolve(edit rig, clean, lines: [line]).has(true)
   expect rig.printer.paper == [line]
 }
 
@@ -107,7 +96,7 @@ test "a line that waits for a band that's never ready isn't stalled" {
   var rig = Rig.with_bands(machine, [readme_band()], readme_band(7))
 
   rig.driver.load(line)
-  for _ in 0..100 { expect not revolve(edit rig, :clean).is_stalled.has(true) }
+  for _ in 0..100 { expect not revolve(edit rig, clean).has(true) }
   expect rig.driver.is_busy and rig.status() == :unknown_band(7)
 }
 
@@ -115,9 +104,9 @@ test "an order that's too late doesn't end a stall, and one that fires does" {
   var rig = ready_rig()
   rig.printer.latency = 1ms
   rig.driver.load(line)
-  for _ in 0..3 { _ = revolve(edit rig, :missed(200)) }
+  for _ in 0..3 { _ = revolve(edit rig, missed(200)) }
   late_orders = rig.driver.late_orders()
-  expect not revolve(edit rig, :clean).is_stalled.has(false)
+  expect not revolve(edit rig, clean).has(false)
   expect rig.driver.late_orders() > late_orders
 
   rig.printer.latency = 0s
@@ -132,18 +121,14 @@ test "an order that's too late doesn't end a stall, and one that fires does" {
 test "a record can only stall once it's started, and its report ends that with no hammer" {
   var rig = ready_rig()
   rig.driver.add_record("0")
-  for _ in 0..3 {
-    expect not revolve(edit rig, :missed(1)).is_stalled.has(true)
-  }
+  for _ in 0..3 { expect not revolve(edit rig, missed(1)).has(true) }
 
   // The feed before it is ordered at a label, and the band is lost again at the next mark.
   rig.driver.end_job()
   rig.printer.latency = 1s
-  for _ in 0..2 {
-    expect not revolve(edit rig, :missed(1)).is_stalled.has(true)
-  }
+  for _ in 0..2 { expect not revolve(edit rig, missed(1)).has(true) }
 
-  expect not revolve(edit rig, :missed(1)).is_stalled.has(false)
+  expect not revolve(edit rig, missed(1)).has(false)
 
   _ = rig.finish()
   expect rig.printer.peak_load == 0 and not rig.driver.is_stalled()
@@ -152,13 +137,11 @@ test "a record can only stall once it's started, and its report ends that with n
 test "an eject waits behind a stalled line, and follows it once it's mended" {
   var rig = ready_rig()
   rig.driver.load(line)
-  for _ in 0..5 { _ = revolve(edit rig, :missed(10)) }
+  for _ in 0..5 { _ = revolve(edit rig, missed(10)) }
   expect rig.driver.is_stalled()
 
   rig.driver.eject()
-  for _ in 0..5 {
-    expect not revolve(edit rig, :missed(10)).is_stalled.has(false)
-  }
+  for _ in 0..5 { expect not revolve(edit rig, missed(10)).has(false) }
 
   expect rig.printer.paper.is_empty()
 
@@ -174,7 +157,7 @@ test "a line stays stalled through a change of band, until the new one fires a h
   var rig = Rig.with_bands(machine, bands, bands[0])
   rig.wait_until_ready()
   rig.driver.load(line)
-  for _ in 0..5 { _ = revolve(edit rig, :missed(10)) }
+  for _ in 0..5 { _ = revolve(edit rig, missed(10)) }
 
   rig.printer.change_band(bands[1])
   rig.run(1)
