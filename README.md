@@ -315,5 +315,5 @@ running time to the number of marks plus the number of changes of speed. An hour
 about 1.4 s to simulate, even with a change each second.
 
 It isn't proved that the driver never panics. Its memory is only measured by hand: the
-script test/rarest_letter.stet, whose plan spans 132 revolutions of the longest band, peaks at under
+script test/longest_band.stet, whose longest plan spans 132 revolutions of the longest band, peaks at under
 14 MB with the simulator.

@@ -1,21 +1,13 @@
 // Prints a long job on the longest form, with a stop on every line for all but one channel. Its
 // first line is overprinted 2,000 times in every column, and then it skips 2,000 whole pages.
 
-import ../bandprinter { Driver }
+import ../bandprinter { Driver, Report }
 import ../demo/shop
 import ../form { Form, Place, Stop }
-import ../machine { Mechanism }
 import ../simulator { Printer }
+import ../tests/host
 
 const repeats = 2000
-
-fn wait(edit driver: Driver, edit printer: Printer, edit places: List<Place>) {
-  while driver.is_busy {
-    mark = printer.next_mark()
-    done = with Mechanism = edit printer { driver.on_mark(mark) }
-    if done is some(report) { places.push(report.place) }
-  }
-}
 
 fn main() {
   var stops: List<Stop> = [Stop { channel: 12, line: 255 }]
@@ -25,19 +17,20 @@ fn main() {
 
   machine = shop.machine(power_limit: 8)
   band = shop.readme_band()
-  var driver = Driver(machine, [band]), printer = Printer(machine, band), places = List<Place>()
+  var driver = Driver(machine, [band]), printer = Printer(machine, band), reports = List<Report>()
   printer.allows_overprinting = true
   driver.set_form(Form(255, stops))
 
   line = "E".repeat(132)
   for control in ("C" + "+".repeat(repeats) + "C".repeat(repeats) + "B").chars {
     driver.add_record("{control}{line}")
-    wait(edit driver, edit printer, edit places)
+    reports += host.wait(edit driver, edit printer)
   }
 
   driver.end_job()
-  wait(edit driver, edit printer, edit places)
+  reports += host.wait(edit driver, edit printer)
 
+  places = reports.map(report => report.place)
   expected = List.filled(repeats, Place { page: 1, line: 255 })
     + List.filled_by(repeats + 1, i => Place { page: i + 1, line: 255 })
     + [Place { page: repeats + 2, line: 1 }]

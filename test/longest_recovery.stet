@@ -4,23 +4,21 @@
 import ../band { Band }
 import ../bandprinter { Driver }
 import ../demo/shop
-import ../machine { Mechanism }
 import ../simulator { Printer }
+import ../tests/host
+import ../tests/schedule { Schedule }
 
 const slug_count = 65536
 
-// Passes on marks, numbered from 1, until the band is ready after the missed one. Returns the last.
-fn ready_at(edit driver: Driver, edit printer: Printer, missed: Int, misread: [Int] = []) -> Int {
-  for number in 1..=4 * slug_count {
-    if number == missed {
-      printer.inject(:missed)
-      continue
+// Passes on marks until the band is ready after any that's missed, and returns the last one's
+// number.
+fn ready_at(edit driver: Driver, edit printer: Printer, take schedule: Schedule) -> Int {
+  while schedule.latest < 4 * slug_count {
+    mark = schedule.next_mark(edit printer)
+    _ = host.pass(edit driver, edit printer, mark)
+    if schedule.latest > (schedule.missed else 0) and driver.status(mark.at) is :ready(_) {
+      return schedule.latest
     }
-
-    if misread.has(number) { printer.inject(:misread) }
-    mark = printer.next_mark()
-    _ = with Mechanism = edit printer { driver.on_mark(mark) }
-    if number > missed and driver.status(mark.at) is :ready(_) { return number }
   }
 
   panic("the band was never ready")
@@ -32,13 +30,13 @@ fn main() {
   var driver = Driver(machine, [band]), printer = Printer(machine, band)
 
   // The band is identified at slug 0, and each later run ends there too.
-  _ = ready_at(edit driver, edit printer, missed: 0)
-  if ready_at(edit driver, edit printer, missed: 100) != slug_count {
+  _ = ready_at(edit driver, edit printer, Schedule {})
+  if ready_at(edit driver, edit printer, Schedule { missed: 100 }) != slug_count {
     panic("the band wasn't ready at the next label")
   }
 
-  misread = [slug_count - 21, slug_count - 20, slug_count - 18]
-  if ready_at(edit driver, edit printer, missed: 100, misread: misread) != 3 * slug_count {
+  misread: List<Int> = [slug_count - 21, slug_count - 20, slug_count - 18]
+  if ready_at(edit driver, edit printer, Schedule { missed: 100, misread }) != 3 * slug_count {
     panic("the band wasn't identified afresh after a forged label")
   }
 }

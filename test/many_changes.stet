@@ -2,8 +2,8 @@
 
 import ../bandprinter { Driver }
 import ../demo/shop
-import ../machine { Mechanism }
 import ../simulator { Motion, PartOfSlug, Printer, SpeedChange }
+import ../tests/host
 
 const line = "CLAIM 4471 PAID ".repeat(8).trim_end()
 const marks_an_hour = 1h / 532us
@@ -20,8 +20,7 @@ fn replay(name: Str, changes: [SpeedChange], marks: Size, time_limit: Duration) 
       driver.load(line)
     }
 
-    mark = printer.next_mark()
-    _ = with Mechanism = edit printer { driver.on_mark(mark) }
+    _ = host.step(edit driver, edit printer)
   }
 
   if printer.paper.size < marks / 384 { panic("{name} printed less than a line a revolution") }
