@@ -1,6 +1,7 @@
 import ./demo/shop { machine_with }
 import ./machine { LineCount, Span }
 import ./simulator { Motion, Printer }
+import ./tests/rig { Rig }
 
 type Flights = List<Micros> where 1 <= it.size <= 24
 type Micros = Int where 1 <= it <= 3000
@@ -11,25 +12,23 @@ type Gap = Int where 507 <= it <= 558
 fn expect_no_refusal(flights: [Micros], limit: Few, gap: Gap, seed: Int) {
   flight_times = flights.map(micros => Span(Int(micros) * 1us))
   machine = Machine { ..machine_with(0, limit), flight_times }
-  band = Band(1, "ABC".repeat(8))
-  var driver = Driver(machine, [band])
-  var printer = Printer(machine, band, Motion { gap: gap * 1us, flutter: 0.0, jitter: 0us, seed })
+  motion = Motion { gap: gap * 1us, flutter: 0.0, jitter: 0us, seed }
+  var rig = Rig(machine, motion, Band(1, "ABC".repeat(8)))
 
   line = "ABCAABBCCCBA".repeat(2).first_bytes(flights.size)
   for _ in 0..3 {
-    driver.load(line)
+    rig.driver.load(line)
     var is_planned = false
-    while driver.is_busy {
-      mark = printer.next_mark()
-      _ = with Mechanism = edit printer { driver.on_mark(mark) }
-      planned = driver.planner.strikes.size
-      unstruck = driver.interlock.unstruck.count(letter => letter != ' ')
+    while rig.driver.is_busy {
+      rig.step()
+      planned = rig.driver.planner.strikes.size
+      unstruck = rig.driver.interlock.unstruck.count(letter => letter != ' ')
       is_planned = is_planned or planned > 0
       if is_planned { expect planned == unstruck }
     }
   }
 
-  expect printer.paper == List<Text>.filled(3, line)
+  expect rig.printer.paper == List<Text>.filled(3, line)
 }
 
 test "on a steady band, the interlock accepts every planned strike" (

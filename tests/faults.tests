@@ -12,7 +12,7 @@ const printed = "POLICY 4471-B £980.25  ."
 const missing = [Missing { column: 22, letter: 'Z' }]
 
 type Few = u16 where 1 <= it <= 4
-type Event = run(u8) | fault(Fault) | stall(u8) | latency(u8)
+type Event = run(u8) | fault(Fault) | missed_marks(u8) | latency(u8)
 type Events = List<Event> where it.size <= 20
 
 // The driver is given the first two, which have the same letters in different places. The others
@@ -74,7 +74,7 @@ test "lines survive any run of faults and delays" (events: Events, limit: Few, s
     match event {
       :run(marks) => lines += keep_printing(edit rig, marks)
       :fault(fault) => rig.printer.inject(fault)
-      :stall(marks) => for _ in 0..marks { rig.printer.inject(:missed) }
+      :missed_marks(marks) => for _ in 0..marks { rig.printer.inject(:missed) }
       :latency(micros) => rig.printer.latency = Int(micros) * 3us
     }
   }

@@ -176,9 +176,9 @@ type Call = load(Bool) | add_record(Bool) | end_job | eject
 
 // After any call, a turn runs until the band is ready and for some marks more, and then meets any
 // fault. A slow host's orders are all too late.
-data Turn { call: Call?, is_slow: Bool, marks: Few, fault: Fault? }
+data Turn { call: Call?, is_slow: Bool, marks: SmallCount, fault: Fault? }
 type Turns = List<Turn> where it.size <= 40
-type Few = Int where 0 <= it <= 30
+type SmallCount = Int where 0 <= it <= 30
 
 // What has happened to the line that's being printed, if there is one.
 type Event = broken_off | fired
@@ -220,7 +220,7 @@ fn Watch.shows_stall(self) -> Bool {
 
 test "among any calls, faults and jolts, a line is stalled just when its history says so" (
   turns: Turns,
-  jolts: Few,
+  jolts: SmallCount,
   seed: Int,
 ) {
   changes = List.filled_by(jolts, i => SpeedChange {
