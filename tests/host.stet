@@ -1,6 +1,6 @@
 // Passes marks from a simulated printer to a driver, for the scripts in test/. They can't import
-// the tests' Rig, and its log of orders has to be test code: only on_mark may give orders
-// elsewhere.
+// the tests' Rig. That has to be test code, because its log passes orders on to the printer, and
+// outside tests only on_mark may give one.
 
 import ../bandprinter { Driver, Report }
 import ../machine { Mark, Mechanism }
