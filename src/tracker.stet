@@ -79,8 +79,8 @@ pub type Tracker {
       and has_no_label(@marks, @marks.size - @unbroken_marks + label.size, @marks.size + 1)
   }
 
-// A number of marks with no limit. There's none on how many there can be, and a plain Int in a
-// ProofOnly has to be proved to fit 64 bits.
+// A count of marks that has no limit, since they can go on for ever. A plain Int in a ProofOnly
+// would have to be proved to fit 64 bits.
 spec data Tally { marks: Int }
 
 // Says that the latest label had this id, and ended `count` marks ago. It was read whole, with no
