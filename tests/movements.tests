@@ -52,6 +52,7 @@ test "after a line that stays, the next is struck over it" {
 
 test "an overprint doesn't wait for hammers that it doesn't use" {
   var rig = Rig.from_readme(Machine { ..readme_machine(), rebound_time: 1s })
+  rig.printer.allows_overprinting = true
   rig.print("PAID", :stay)
   rig.print("     100")
   firings = rig.orders.firings
