@@ -292,6 +292,8 @@ and each overprint counts as a line.
 **The simulator**
 - Its timer never goes back, and each mark has the timer's time.
 
+**What's taken on trust**
+
 The proofs take the hardware on trust. They suppose that the marks, the machine's measurements and
 the bands' letters are true, that the band keeps its speed, and that your `Mechanism` does as it's
 told and says rightly when the paper will rest. So they don't rule out
